@@ -1,0 +1,67 @@
+// A count of whole drops of each stuff, such as a soup, a spoonful or all that has boiled away.
+import ./stuff { Sort, Stuff }
+
+pub type Tally { counts: List<Int> }
+  claim @counts.size == Stuff.all.size
+  claim every count in @counts { count >= 0 }
+
+pub fn Tally.new() -> Tally {
+  claim every stuff: Stuff { result.of(stuff) == 0 }
+  claim every sort: Sort { result.count(sort) == 0 }
+
+  Tally { counts: List.filled(Stuff.all.size, 0) }
+}
+
+pub fn Tally.from(recipe: [(Stuff, Size)]) -> Tally {
+  var tally = Tally()
+  for (stuff, drops) in recipe { tally.add(stuff, drops) }
+  tally
+}
+
+pub fn Tally.of(self, stuff: Stuff) -> Int { @counts[Int(stuff)] }
+pub fn Tally.total(self) -> Int { @counts.sum() }
+
+pub spec fn Tally.count(self, sort: Sort) -> Int {
+  match sort {
+    :everything => @counts.sum()
+    :poured_as(:sugar) => @of(:sugar) + @of(:cinder)
+    :poured_as(:cinder) => 0
+    :poured_as(stuff) => @of(stuff)
+  }
+}
+
+pub fn Tally.liquid(self) -> Int {
+  Stuff.all.sum(stuff => if stuff.is_liquid() { @of(stuff) } else { 0 })
+}
+
+pub fn Tally.add(edit self, stuff: Stuff, drops: Size) {
+  claim @of(stuff) == old @of(stuff) + drops
+  claim every other: Stuff { other == stuff or @of(other) == (old self).of(other) }
+  claim every sort: Sort {
+    @count(sort) == (old self).count(sort) + sort.among(stuff, drops)
+  }
+
+  @counts[Int(stuff)] += drops
+}
+
+pub fn Tally.remove_one(edit self, stuff: Stuff) {
+  proved require @of(stuff) > 0
+  claim every sort: Sort {
+    @count(sort) == (old self).count(sort) - sort.among(stuff, 1)
+  }
+
+  @counts[Int(stuff)] -= 1
+}
+
+// Lines up the drops of these stuffs, and gives the one that's `percent` of the way along.
+pub fn Tally.pick(self, choices: [Stuff], percent: Int) -> Stuff? {
+  claim if result is some(stuff) { @of(stuff) > 0 }
+
+  var ahead = choices.sum(stuff => @of(stuff)) * percent.floor_mod(100) / 100
+  for stuff in choices {
+    if 0 <= ahead < @of(stuff) { return stuff }
+    ahead -= @of(stuff)
+  }
+
+  none
+}
