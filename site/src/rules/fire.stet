@@ -1,0 +1,42 @@
+// The fire, which burns in a basket that drops can fall through.
+import ./point { Point }
+
+pub const basket_half_width = 78.0
+
+const embers = 0.05
+const roaring = 1.5
+const ticks_to_recover = 300.0
+
+// `at` is the middle of the coals. A fire that's left alone returns to a strength of 1.
+pub data Fire { at: Point, strength: F64 = 1.0 }
+
+pub fn Fire.recover(edit self) { @strength += (1.0 - @strength) / ticks_to_recover }
+pub fn Fire.dampen(edit self) { @strength = max(@strength * 0.93, embers) }
+pub fn Fire.fan(edit self, amount: F64) { @strength = min(@strength + amount, roaring) }
+
+// How much of the flame reaches a point, where 1 is just above an undisturbed fire.
+pub fn Fire.warmth_at(self, point: Point) -> F64 {
+  rise = @at.y - point.y
+  if rise < 0.0 { return 0.0 }
+  aside = (point.x - @at.x) / 230.0
+  @strength * max(1.0 - aside * aside, 0.0) * ((290.0 - rise) / 180.0).clamp(0.0, 1.0)
+}
+
+pub fn Fire.is_under(self, point: Point) -> Bool {
+  (point.x - @at.x).abs() < basket_half_width and point.y < @at.y
+}
+
+test "drips dampen the flame, which never quite goes out, and then recovers" {
+  var fire = Fire { at: Point(450.0, 400.0) }
+  for _ in 0..200 { fire.dampen() }
+  expect fire.warmth_at(Point(450.0, 300.0)) == embers
+  for _ in 0..30 * 60 { fire.recover() }
+  expect fire.warmth_at(Point(450.0, 300.0)).is_near(1.0, 0.01)
+}
+
+test "the flame warms what's above it, and nothing that's below or far off" {
+  fire = Fire { at: Point(450.0, 400.0) }
+  expect fire.warmth_at(Point(565.0, 300.0)) == 0.75
+  expect fire.warmth_at(Point(450.0, 410.0)) == 0.0
+  expect fire.warmth_at(Point(700.0, 300.0)) == 0.0
+}

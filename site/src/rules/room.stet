@@ -1,0 +1,78 @@
+// Wherever a drop is when it isn't in a pan: falling, on the paper, or gone as steam.
+import ./material { Material }
+import ./patch { Cause, Refusal }
+import ./point { Point }
+import ./stuff { Sort, Stuff }
+import ./tally { Tally }
+
+pub const room_heat = 20.0
+
+// While a drop has nothing under it, it's blown sideways at the speed `drift`, and after `reach`
+// such ticks it touches the paper. It first runs along the tin for `skitter` ticks.
+pub data Motion {
+  at: Point,
+  velocity: Point = Point {},
+  reach: Int = 30,
+  drift: F64 = 0.0,
+  skitter: Int = 0,
+}
+
+pub data Drop { stuff: Stuff, motion: Motion, heat: F64 = room_heat }
+
+pub type Happening =
+  | stained(Stuff)
+  | boiled
+  | hissed
+  | punched
+  | stuck(Material)
+  | refused(Material, Refusal)
+  | has_set(Material)
+  | ignited
+  | failed(Material, Cause)
+
+// Something for the page to paint or remark on.
+pub data Report { what: Happening, at: Point }
+
+pub data Room {
+  tick: Int = 0,
+  falling: List<Drop> = [],
+  paper: Tally = Tally(),
+  steam: Tally = Tally(),
+  reports: List<Report> = [],
+}
+
+pub spec fn count_drops(drops: [Drop], sort: Sort) -> Int {
+  drops.sum(drop => sort.among(drop.stuff, 1))
+}
+
+pub spec fn Room.count(self, sort: Sort) -> Int {
+  count_drops(@falling, sort) + @paper.count(sort) + @steam.count(sort)
+}
+
+pub fn Room.report(edit self, what: Happening, at: Point) { @reports.push(Report { what, at }) }
+
+pub fn Room.let_fall(edit self, drop: Drop) {
+  claim every sort: Sort {
+    @count(sort) == (old self).count(sort) + sort.among(drop.stuff, 1)
+  }
+
+  @falling.push(drop)
+}
+
+pub fn Room.soak_up(edit self, stuff: Stuff, at: Point) {
+  claim every sort: Sort {
+    @count(sort) == (old self).count(sort) + sort.among(stuff, 1)
+  }
+
+  @paper.add(stuff, 1)
+  @report(:stained(stuff), at)
+}
+
+pub fn Room.turn_to_steam(edit self, stuff: Stuff, how: Happening, at: Point) {
+  claim every sort: Sort {
+    @count(sort) == (old self).count(sort) + sort.among(stuff, 1)
+  }
+
+  @steam.add(stuff, 1)
+  @report(how, at)
+}
