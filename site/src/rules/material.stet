@@ -49,3 +49,7 @@ pub table strength(material: Material) -> Span {
   :cheese           => Span { raw: 110, set: 110 }
   :sugar            => Span { raw: 150, set: 300 }
 }
+
+pub fn Material.can_replace(self, other: Material) -> Bool {
+  strength(self).set >= strength(other).set
+}

@@ -1,5 +1,6 @@
 // Whether a patch sticks, holds or fails. It's all whole numbers, with no clock and no chance.
 import ./material { Material, Span }
+import ./stuff { Stuff }
 
 pub const complete = 10_000
 pub const largest_patch = 6
@@ -58,6 +59,15 @@ pub fn Patch.failure(self) -> Cause? {
 
 pub fn Patch.is_set(self) -> Bool { @set == complete }
 pub fn Patch.is_aflame(self) -> Bool { @material == :sugar and @scorch >= sugar_ignites_at }
+
+pub fn Patch.remains(self) -> Stuff {
+  if @is_aflame() { :cinder } else { @material.stuff }
+}
+
+// How far below the tin a hammock of cheese hangs.
+pub fn Patch.sag(self) -> F64 {
+  if @material == :cheese { 96.0 * F64(@strain) / F64(complete) } else { 0.0 }
+}
 
 // Raw egg loses a drop every second until it sets.
 pub fn Patch.is_dripping(self) -> Bool {

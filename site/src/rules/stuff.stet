@@ -24,6 +24,8 @@ pub table Stuff | noun: Str      | body: Body | is_food: Bool {
 
 pub fn Stuff.is_liquid(self) -> Bool { @body == :liquid }
 
+pub const liquids: List<Stuff> = Stuff.all.filter(stuff => stuff.is_liquid())
+
 // Which drops a claim counts. Sugar that has burnt is still counted with the sugar that it came
 // from.
 pub type Sort = everything | poured_as(Stuff)

@@ -1,0 +1,221 @@
+// A thumb's width of a pan's tin, which may have a hole in it and a patch on it.
+import ./material { Material }
+import ./noise { jitter, scatter }
+import ./patch { Bore, Cause, Conditions, Patch, Refusal, largest_patch, refusal }
+import ./point { Point }
+import ./room { Drop, Motion, Room, room_heat }
+import ./stuff { Sort, Stuff, liquids }
+import ./tally { Tally }
+
+// How much has to seep through a hole to make one drop.
+pub const drop_volume = 230.0
+
+const ticks_in_a_spell = 270
+const staunched_ticks = 300
+
+pub table Side | outward: Point {
+  left         | Point { x: -1.0, y: 0.0 }
+  floor        | Point { x: 0.0, y: 1.0 }
+  right        | Point { x: 1.0, y: 0.0 }
+}
+
+// `seed` gives each hole its own habits. After a rag, it's `staunched` for that many ticks.
+pub data Spot {
+  at: Point,
+  side: Side,
+  seed: Int = 0,
+  heat: F64 = room_heat,
+  wetness: F64 = 0.0,
+  weight: Size = 0,
+  bore: Bore = 0,
+  patch: Patch? = none,
+  seepage: F64 = 0.0,
+  staunched: Int = 0,
+}
+
+pub spec fn Spot.count(self, sort: Sort) -> Int {
+  if @patch is some(patch) { sort.among(patch.material.stuff, patch.drops) } else { 0 }
+}
+
+// The drops in the three places that a spot can move them between.
+pub spec fn count_around(spot: Spot, soup: Tally, room: Room, sort: Sort) -> Int {
+  spot.count(sort) + soup.count(sort) + room.count(sort)
+}
+
+pub fn Spot.conditions(self) -> Conditions {
+  Conditions {
+    heat: @heat.to_int_clamped(0, 999),
+    wetness: @wetness.to_int_clamped(0, 100),
+    weight: @weight,
+    bore: @bore,
+  }
+}
+
+// A point just outside the tin.
+pub fn Spot.face(self) -> Point { @at + @side.outward * 9.0 }
+
+// How much of a hole is left open, from 0 to 100.
+pub fn Spot.opening(self) -> Int {
+  if @bore == 0 { 0 } else { 100 - (@patch?.seal() else 0) }
+}
+
+// `depth` is how far the spot is below the surface. Soup keeps tin far cooler than air does.
+pub fn Spot.weather(edit self, warmth: F64, soup_heat: F64, depth: F64) {
+  @weight = depth.ceil().to_int_clamped(0, 999)
+  from_flame = warmth * if @weight > 0 { 110.0 } else { 260.0 }
+  settled = max(room_heat + (soup_heat - room_heat) * 0.75 + from_flame - @wetness * 0.3, room_heat)
+  @heat += (settled - @heat) / 80.0
+  @wetness = max(@wetness - 0.08 - @heat / 600.0, 0.0)
+  @staunched = max(@staunched - 1, 0)
+}
+
+pub fn Spot.wet(edit self) { @wetness = min(@wetness + 24.0, 100.0) }
+
+pub fn Spot.wipe(edit self) {
+  @wetness = 0.0
+  @staunched = staunched_ticks
+}
+
+pub fn Spot.torch(edit self, degrees: F64) {
+  @heat = min(@heat + degrees, 500.0)
+  @wetness = max(@wetness - degrees, 0.0)
+}
+
+// Tries to stick one drop on. From outside, it pushes a patch that's no stronger into the soup.
+pub fn Spot.stick(edit self, material: Material, is_outside: Bool, edit soup: Tally) -> Refusal? {
+  claim every sort: Sort {
+    @count(sort) + soup.count(sort)
+      == (old self).count(sort)
+        + (old soup).count(sort)
+        + if result is none { sort.among(material.stuff, 1) } else { 0 }
+  }
+
+  if refusal(material, @conditions()) is some(reason) { return reason }
+  if @patch is some(patch) {
+    if patch.material == material {
+      if patch.drops == largest_patch { return :crowded }
+      @patch = Patch { ..patch, drops: patch.drops + 1 }
+      return none
+    }
+
+    if not is_outside or not material.can_replace(patch.material) { return :crowded }
+    soup.add(patch.material.stuff, patch.drops)
+  }
+
+  @patch = Patch { material }
+  none
+}
+
+// Pushes the patch, if there is one, through into the soup.
+pub fn Spot.knock_in(edit self, edit soup: Tally) {
+  claim every sort: Sort {
+    @count(sort) + soup.count(sort) == (old self).count(sort) + (old soup).count(sort)
+  }
+
+  patch = @patch else return
+  soup.add(patch.remains(), patch.drops)
+  @patch = none
+}
+
+// Ages the patch by a tick, and lets it go if it has failed.
+pub fn Spot.wear(edit self, edit soup: Tally, edit room: Room) {
+  claim every sort: Sort {
+    count_around(self, soup, room, sort) == count_around(old self, old soup, old room, sort)
+  }
+
+  before = @patch else return
+  patch = before.after(@conditions())
+  @patch = patch
+  if patch.is_set() and not before.is_set() and @bore > 0 {
+    room.report(:has_set(patch.material), @face())
+  }
+
+  if patch.is_aflame() and not before.is_aflame() { room.report(:ignited, @face()) }
+
+  if patch.failure() is some(cause) {
+    @give_way(cause, edit soup, edit room)
+  } else if patch.is_dripping() and patch.drops == 1 {
+    // The last of an egg has run off, for want of heat.
+    @patch = none
+    room.report(:refused(patch.material, :too_cold), @face())
+    room.let_fall(@crumb(patch.material.stuff, room.tick))
+  } else if patch.is_dripping() {
+    @patch = Patch { ..patch, drops: patch.drops - 1 }
+    room.let_fall(@crumb(patch.material.stuff, room.tick))
+  }
+}
+
+// Plugs and burnt sugar end up in the soup, and other patches fall off.
+fn Spot.give_way(edit self, cause: Cause, edit soup: Tally, edit room: Room) {
+  claim every sort: Sort {
+    count_around(self, soup, room, sort) == count_around(old self, old soup, old room, sort)
+  }
+
+  patch = @patch else return
+  room.report(:failed(patch.material, cause), @face())
+  if patch.material.is_plug() or patch.is_aflame() { return @knock_in(edit soup) }
+  @patch = none
+  for number in 0..patch.drops {
+    invariant every sort: Sort {
+      room.count(sort) == (old room).count(sort) + sort.among(patch.material.stuff, number)
+    }
+
+    var crumb = @crumb(patch.material.stuff, room.tick + number)
+    crumb.motion.at.y += patch.sag()
+    room.let_fall(crumb)
+  }
+}
+
+// Lets soup seep through the hole, and drip once there's a whole drop of it.
+pub fn Spot.leak(edit self, soup_heat: F64, edit soup: Tally, edit room: Room) {
+  claim every sort: Sort {
+    count_around(self, soup, room, sort) == count_around(old self, old soup, old room, sort)
+  }
+
+  // Nothing gets through sound tin, or through a hole that's above the soup.
+  claim if old @bore == 0 or old @weight == 0 { identical(soup, old soup) }
+
+  if @bore == 0 or @weight == 0 or @staunched > 0 { return }
+  spell = (room.tick + @seed * 97) / ticks_in_a_spell
+  stuff = soup.pick(liquids, spell * 38 + @seed * 23) else return
+  @seepage += (F64(@weight).sqrt() + 2.0) * F64(@bore * @opening()) / 100.0
+  if @seepage < drop_volume { return }
+  @seepage -= drop_volume
+  @wet()
+  soup.remove_one(stuff)
+  room.let_fall(Drop { stuff, heat: soup_heat, motion: @spurt(spell, room.tick) })
+}
+
+// For a spell of some seconds, a hole lets out one ingredient and the draught takes it to one part
+// of the sheet. That's what makes blooms of a clear color, where a well-mixed soup would make mud.
+fn Spot.spurt(self, spell: Int, tick: Int) -> Motion {
+  speed = F64(@weight).sqrt() * F64(@opening()) / 400.0
+  Motion {
+    at: @face(),
+    velocity: @side.outward * if @side == :floor { speed / 3.0 } else { speed },
+    reach: (24.0 + 96.0 * scatter(spell, @seed) + 7.0 * scatter(tick, @seed)).to_int_clamped(),
+    drift: 4.2 * jitter(@seed, spell) + 0.25 * jitter(@seed, tick),
+  }
+}
+
+// A drop that comes away from the outside of the tin. Solder goes skittering along it first.
+pub fn Spot.crumb(self, stuff: Stuff, number: Int) -> Drop {
+  claim result.stuff == stuff
+
+  sideways = jitter(number, @seed)
+  reach = (35.0 + 45.0 * scatter(@seed, number)).to_int_clamped()
+  var motion = Motion {
+    at: @face(),
+    velocity: Point(sideways * 0.4, 0.0) + @side.outward * 0.4,
+    reach,
+  }
+
+  if stuff == :solder and @side == :floor {
+    motion.velocity = Point(sideways * 2.0 + sideways.sign() * 2.0, 0.0)
+    motion.skitter = 18
+  } else if stuff == :solder {
+    motion.velocity = @side.outward * (2.5 + sideways) + Point(0.0, -2.5)
+  }
+
+  Drop { stuff, motion }
+}
