@@ -1,0 +1,208 @@
+// A pan with the soup in: how it heats, leaks, boils and slops over.
+import ./fire { Fire }
+import ./material { Material }
+import ./noise { jitter, scatter }
+import ./patch { widest_bore }
+import ./point { Point }
+import ./room { Drop, Motion, Room, room_heat }
+import ./spot { Spot }
+import ./stuff { Sort, Stuff, liquids }
+import ./tally { Tally }
+import ./vessel { Vessel }
+
+pub const boiling = 100.0
+
+// The heat that it takes to boil one drop away.
+const heat_of_a_drop = 5.0
+
+// The soup stands higher by `tilt` at the right wall, and `sway` is how fast that's changing.
+// `simmer` is the heat that has gone toward the next drop of steam.
+pub data Pan {
+  vessel: Vessel,
+  spots: List<Spot>,
+  soup: Tally,
+  heat: F64 = room_heat,
+  simmer: F64 = 0.0,
+  tilt: F64 = 0.0,
+  sway: F64 = 0.0,
+}
+
+// A patch counts as being in its pan.
+pub spec fn Pan.count(self, sort: Sort) -> Int {
+  @soup.count(sort) + @spots.sum(spot => spot.count(sort))
+}
+
+pub spec fn Pan.count_with(self, room: Room, sort: Sort) -> Int { @count(sort) + room.count(sort) }
+
+pub fn Pan.new(vessel: Vessel, soup: Tally) -> Pan {
+  claim every sort: Sort { result.count(sort) == soup.count(sort) }
+
+  Pan { vessel, spots: vessel.spots(), soup }
+}
+
+pub fn Pan.drops(self) -> Int {
+  claim result == @count(:everything)
+
+  @soup.total() + @spots.sum(spot => spot.patch?.drops else 0)
+}
+
+pub fn Pan.depth(self) -> F64 {
+  @vessel.height() * F64(@soup.total()) / F64(@vessel.model.capacity)
+}
+
+pub fn Pan.surface(self) -> F64 { @vessel.floor() - @depth() }
+pub fn Pan.is_boiling(self) -> Bool { @heat >= boiling and @soup.liquid() > 0 }
+pub fn Pan.open_holes(self) -> Int { @spots.count(spot => spot.opening() > 0) }
+
+pub fn Pan.advance(edit self, fire: Fire, edit room: Room) {
+  claim every sort: Sort {
+    @count_with(room, sort) == (old self).count_with(old room, sort)
+  }
+
+  @cook(fire, edit room)
+  @slop(edit room)
+  @weather_tin(fire, edit room)
+}
+
+fn Pan.weather_tin(edit self, fire: Fire, edit room: Room) {
+  claim every sort: Sort {
+    @count_with(room, sort) == (old self).count_with(old room, sort)
+  }
+
+  surface = @surface()
+  for index in 0..@spots.size {
+    invariant every sort: Sort {
+      @count_with(room, sort) == (old self).count_with(old room, sort)
+    }
+
+    edit spot = @spots[index]
+    spot.weather(fire.warmth_at(spot.at), @heat, spot.at.y - surface)
+    spot.wear(edit @soup, edit room)
+    spot.leak(@heat, edit @soup, edit room)
+  }
+}
+
+// Heat beyond boiling goes into steam. The water goes first, so a soup thickens as it boils.
+fn Pan.cook(edit self, fire: Fire, edit room: Room) {
+  claim every sort: Sort {
+    @count_with(room, sort) == (old self).count_with(old room, sort)
+  }
+
+  settled = room_heat + 125.0 * fire.warmth_at(Point(@vessel.at.x, @vessel.floor()))
+  heat = @heat + (settled - @heat) / (200.0 + F64(@soup.total()) / 5.0)
+  @heat = min(heat, boiling)
+  @simmer += heat - @heat
+  if @simmer < heat_of_a_drop { return }
+  @simmer = 0.0
+  stuff = @soup.pick([:water], 0) else @soup.pick(liquids, room.tick * 37) else return
+
+  @soup.remove_one(stuff)
+  x = @vessel.at.x + jitter(room.tick, 1) * @vessel.width() * 0.4
+  room.turn_to_steam(stuff, :boiled, Point(x, @surface()))
+}
+
+// Rocks the soup, and spills what stands above the rim.
+fn Pan.slop(edit self, edit room: Room) {
+  claim every sort: Sort {
+    @count_with(room, sort) == (old self).count_with(old room, sort)
+  }
+
+  @sway = (@sway - @tilt * 0.02) * 0.96
+  @tilt = max(min(@tilt + @sway, @depth()), -@depth())
+  is_over_the_rim = @depth() + @tilt.abs() > @vessel.height() + 1.0
+  spills = max(@soup.total() - @vessel.model.capacity, if is_over_the_rim { 1 } else { 0 })
+  for _ in 0..spills {
+    invariant every sort: Sort {
+      @count_with(room, sort) == (old self).count_with(old room, sort)
+    }
+
+    stuff = @soup.pick(Stuff.all, room.tick / 20 * 38) else return
+    @soup.remove_one(stuff)
+    room.let_fall(Drop { stuff, heat: @heat, motion: @over_the_rim(room.tick) })
+  }
+}
+
+fn Pan.over_the_rim(self, tick: Int) -> Motion {
+  spell = tick / 20
+  way = if @tilt + jitter(spell, 2) > 0.0 { 1.0 } else { -1.0 }
+  Motion {
+    at: @vessel.at + Point(way * (@vessel.width() / 2.0 + 8.0), 0.0),
+    velocity: Point(way * (0.6 + @tilt.abs() / 25.0), -1.0),
+    reach: (25.0 + 60.0 * scatter(spell, 3) + 6.0 * scatter(tick, 3)).to_int_clamped(),
+    drift: way * 3.0 * scatter(spell, 4),
+  }
+}
+
+// Puts one drop on the outside of the tin. If it doesn't stick, it falls.
+pub fn Pan.dab(edit self, index: Size, stuff: Stuff, number: Int, edit room: Room) {
+  claim every sort: Sort {
+    @count_with(room, sort) == (old self).count_with(old room, sort) + sort.among(stuff, 1)
+  }
+
+  edit spot = @spots[index]
+  if Material.of(stuff) is some(material) {
+    is_more_of_the_same = spot.patch?.material == some(material)
+    reason = spot.stick(material, true, edit @soup) else {
+      if not is_more_of_the_same { room.report(:stuck(material), spot.face()) }
+      return
+    }
+
+    if not is_more_of_the_same { room.report(:refused(material, reason), spot.face()) }
+  } else {
+    spot.wet()
+  }
+
+  room.let_fall(spot.crumb(stuff, number))
+}
+
+// A drop has sunk to the tin. It lodges if it has met a hole that will take it.
+pub fn Pan.settle(edit self, index: Size, stuff: Stuff, edit room: Room) {
+  claim every sort: Sort {
+    @count_with(room, sort) == (old self).count_with(old room, sort) + sort.among(stuff, 1)
+  }
+
+  edit spot = @spots[index]
+  if spot.bore > 0 and Material.of(stuff) is some(material) {
+    was_bare = spot.patch is none
+    if spot.stick(material, false, edit @soup) is none {
+      if was_bare { room.report(:stuck(material), spot.face()) }
+      return
+    }
+  }
+
+  @soup.add(stuff, 1)
+}
+
+pub fn Pan.stir_in(edit self, drop: Drop) {
+  claim every sort: Sort {
+    @count(sort) == (old self).count(sort) + sort.among(drop.stuff, 1)
+  }
+
+  @soup.add(drop.stuff, 1)
+  @heat += (drop.heat - @heat) / F64(@soup.total())
+}
+
+// Makes a hole, or knocks out its patch, or else widens it.
+pub fn Pan.punch(edit self, index: Size) {
+  claim every sort: Sort { @count(sort) == (old self).count(sort) }
+
+  edit spot = @spots[index]
+  if spot.bore == 0 or spot.patch is none { spot.bore = min(spot.bore + 1, widest_bore) }
+  spot.knock_in(edit @soup)
+  spot.staunched = 0
+  @sway += 0.8
+}
+
+// The soup lags behind a pan that's moved, and a hasty move slops it.
+pub fn Pan.move_to(edit self, at: Point) {
+  claim every sort: Sort { @count(sort) == (old self).count(sort) }
+
+  shift = at - @vessel.at
+  @vessel.at = at
+  @sway -= shift.x.clamp(-40.0, 40.0) * 0.06
+  for index in 0..@spots.size {
+    invariant every sort: Sort { @count(sort) == (old self).count(sort) }
+
+    @spots[index].at = @vessel.spot(index).at
+  }
+}

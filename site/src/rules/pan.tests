@@ -1,0 +1,80 @@
+const good_fire = Fire { at: Point { x: 450.0, y: 400.0 } }
+const distant_fire = Fire { at: Point { x: 50.0, y: 850.0 } }
+
+fn saucepan(recipe: [(Stuff, Size)]) -> Pan {
+  Pan(Vessel { model: :saucepan, at: Point(450.0, 140.0) }, Tally.from(recipe))
+}
+
+fn cook_for(seconds: Int, edit pan: Pan, fire: Fire) -> Room {
+  var room = Room {}
+  for _ in 0..seconds * 60 {
+    room.tick += 1
+    pan.advance(fire, edit room)
+  }
+
+  room
+}
+
+test "the weight on each spot is the depth of the soup above it" {
+  var pan = saucepan([(:leek, 900)])
+  _ = cook_for(1, edit pan, distant_fire)
+  expect pan.spots[..9].map(spot => spot.weight) == [0, 0, 0, 0, 10, 30, 50, 70, 80]
+}
+
+test "a hole in the wall drains the soup down to its own level, and no further" {
+  var pan = saucepan([(:leek, 900)])
+  pan.punch(4)
+  room = cook_for(200, edit pan, distant_fire)
+  expect (pan.soup.total(), room.falling.size) == (787, 113)
+}
+
+test "a hole in the floor lets out every drop of liquid, and no rivets" {
+  var pan = saucepan([(:leek, 20), (:beet, 20), (:rivet, 5)])
+  pan.punch(15)
+  _ = cook_for(90, edit pan, distant_fire)
+  expect pan.soup == Tally.from([(:rivet, 5)])
+}
+
+test "a soup boils its water away first" {
+  var pan = saucepan([(:leek, 500), (:water, 400)])
+  room = cook_for(60, edit pan, good_fire)
+  expect pan.is_boiling() and room.steam.of(:water) > 50
+  expect pan.soup.of(:leek) == 500
+}
+
+test "a pan that has boiled dry gets hot enough to melt its solder" {
+  var pan = saucepan([(:leek, 60)])
+  _ = cook_for(10, edit pan, good_fire)
+  var room = Room {}
+  pan.dab(15, :solder, 0, edit room)
+  _ = cook_for(5, edit pan, good_fire)
+  expect pan.spots[15].patch is not none
+  expect cook_for(40, edit pan, good_fire).reports
+    .any(report => report.what == :failed(:solder, :heat))
+}
+
+test "an overfull pan spills just the excess" {
+  var pan = saucepan([(:leek, 1830)])
+  expect cook_for(2, edit pan, distant_fire).falling.size == 30
+}
+
+test "a hasty move slops the soup, and a careful one doesn't" {
+  (step, does_slop) = each((30.0, true), (2.0, false))
+  var pan = saucepan([(:leek, 1400)]), room = Room {}
+  for _ in 0..8 {
+    pan.move_to(pan.vessel.at + Point(step, 0.0))
+    pan.advance(distant_fire, edit room)
+  }
+
+  expect (cook_for(2, edit pan, distant_fire).falling.size > 0) == does_slop
+}
+
+test "the punch knocks a patch into the soup before it widens the hole" {
+  var pan = saucepan([]), room = Room {}
+  pan.punch(15)
+  pan.dab(15, :rivet, 0, edit room)
+  pan.punch(15)
+  expect (pan.spots[15].bore, pan.soup.of(:rivet)) == (1, 1)
+  for _ in 0..5 { pan.punch(15) }
+  expect pan.spots[15].bore == 3
+}

@@ -1,0 +1,68 @@
+// The shape of a pan, and where it hangs. Pans are seen cut through the middle.
+import ./point { Point, sheet_size }
+import ./spot { Spot }
+
+pub const spot_width = 20.0
+
+const highest_rim = 120.0
+const gap_between_pans = 30.0
+
+pub table Model | noun: Str       | across: Size | down: Size | capacity: Size {
+  saucepan      | "saucepan"      | 16           | 8          | 1800
+  milk_pan      | "milk pan"      | 10           | 4          | 320
+  skillet       | "skillet"       | 12           | 3          | 260
+  mug           | "tin mug"       | 5            | 5          | 160
+  basin         | "pudding basin" | 8            | 4          | 240
+}
+
+// `at` is the middle of the rim.
+pub data Vessel { model: Model, at: Point }
+
+pub fn Vessel.width(self) -> F64 { F64(@model.across) * spot_width }
+pub fn Vessel.height(self) -> F64 { F64(@model.down) * spot_width }
+pub fn Vessel.left(self) -> F64 { @at.x - @width() / 2.0 }
+pub fn Vessel.right(self) -> F64 { @at.x + @width() / 2.0 }
+pub fn Vessel.floor(self) -> F64 { @at.y + @height() }
+
+pub fn Vessel.spans(self, x: F64) -> Bool { @left() < x < @right() }
+
+pub fn Vessel.contains(self, point: Point) -> Bool {
+  @spans(point.x) and @at.y < point.y < @floor()
+}
+
+pub fn Vessel.crowds(self, other: Vessel) -> Bool {
+  (@at.x - other.at.x).abs() < (@width() + other.width()) / 2.0 + gap_between_pans
+    and @at.y < other.floor() + gap_between_pans
+    and other.at.y < @floor() + gap_between_pans
+}
+
+// The same vessel, hung as near to a point as the edges of the sheet allow.
+pub fn Vessel.hung_at(self, point: Point) -> Vessel {
+  margin = @width() / 2.0 + gap_between_pans
+  lowest_rim = sheet_size - @height() - gap_between_pans
+  Vessel {
+    model: @model,
+    at: Point(point.x.clamp(margin, sheet_size - margin), point.y.clamp(highest_rim, lowest_rim)),
+  }
+}
+
+// Its tin, down the left wall, along the floor and up the right wall.
+pub fn Vessel.spots(self) -> List<Spot> {
+  claim every spot in result { spot.patch is none }
+
+  List.filled_by(@model.across + 2 * @model.down, index => @spot(index))
+}
+
+pub fn Vessel.spot(self, index: Int) -> Spot {
+  claim result.patch is none
+
+  along = (F64(index) + 0.5) * spot_width
+  seed = Int(@model) * 50 + index
+  if along < @height() {
+    Spot { seed, side: :left, at: Point(@left(), @at.y + along) }
+  } else if along < @height() + @width() {
+    Spot { seed, side: :floor, at: Point(@left() + along - @height(), @floor()) }
+  } else {
+    Spot { seed, side: :right, at: Point(@right(), @floor() + @height() + @width() - along) }
+  }
+}
