@@ -26,6 +26,8 @@ pub fn Fire.is_under(self, point: Point) -> Bool {
   (point.x - @at.x).abs() < basket_half_width and point.y < @at.y
 }
 
+pub fn Fire.is_around(self, point: Point) -> Bool { @is_under(point) and point.y > @at.y - 80.0 }
+
 test "drips dampen the flame, which never quite goes out, and then recovers" {
   var fire = Fire { at: Point(450.0, 400.0) }
   for _ in 0..200 { fire.dampen() }

@@ -66,3 +66,8 @@ pub fn Vessel.spot(self, index: Int) -> Spot {
     Spot { seed, side: :right, at: Point(@right(), @floor() + @height() + @width() - along) }
   }
 }
+
+// Which spot of the floor is at this distance across the sheet.
+pub fn Vessel.spot_under(self, x: F64) -> Size {
+  @model.down + ((x - @left()) / spot_width).floor().to_int_clamped(0, @model.across - 1)
+}

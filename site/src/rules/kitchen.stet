@@ -1,0 +1,151 @@
+// The whole workshop, and the account of every drop that has been brought into it.
+import ./aim
+import ./fire { Fire }
+import ./flight { Fate, fate_of }
+import ./job { Job }
+import ./noise { jitter, scatter }
+import ./pan { Pan }
+import ./point { Point }
+import ./room { Drop, Motion, Report, Room, count_drops }
+import ./stuff { Sort, Stuff }
+import ./tally { Tally }
+import ./vessel { Vessel }
+
+// The first pan is the customer's. `poured` is the soup that came in it, and all that's been added.
+pub type Kitchen {
+  pub readonly pans: List<Pan>,
+  pub readonly fire: Fire,
+  pub readonly room: Room,
+  pub readonly poured: Tally,
+}
+  // Every drop is in a pan, on the paper, gone as steam or still falling. That's true of the total,
+  // and of each stuff by itself.
+  claim every sort: Sort { @poured.count(sort) == count_all(@pans, @room, sort) }
+
+spec fn count_all(pans: [Pan], room: Room, sort: Sort) -> Int {
+  pans.sum(pan => pan.count(sort)) + room.count(sort)
+}
+
+pub fn Kitchen.new(job: Job) -> Kitchen {
+  soup = Tally.from(job.recipe)
+  var saucepan = Pan(Vessel { model: :saucepan, at: Point(450.0, 150.0) }, soup)
+  saucepan.heat = 85.0
+  for hole in job.holes {
+    invariant every sort: Sort { saucepan.count(sort) == soup.count(sort) }
+
+    saucepan.punch(hole)
+  }
+
+  Kitchen { pans: [saucepan], fire: Fire { at: Point(450.0, 420.0) }, room: Room {}, poured: soup }
+}
+
+pub data Ledger { in_pans: Int, falling: Int, on_paper: Int, as_steam: Int, poured: Int }
+
+pub fn Kitchen.ledger(self) -> Ledger {
+  claim result.in_pans + result.falling + result.on_paper + result.as_steam == result.poured
+
+  prove @poured.count(:everything) == count_all(@pans, @room, :everything)
+  Ledger {
+    in_pans: @pans.sum(pan => pan.drops()),
+    falling: @room.falling.size,
+    on_paper: @room.paper.total(),
+    as_steam: @room.steam.total(),
+    poured: @poured.total(),
+  }
+}
+
+// What has happened since this was last asked.
+pub fn Kitchen.take_reports(edit self) -> List<Report> { replace(edit @room.reports, []) }
+
+// Lets a sixtieth of a second pass.
+pub fn Kitchen.advance(edit self) {
+  claim @poured == old @poured
+
+  @room.tick += 1
+  @fire.recover()
+  for index in 0..@pans.size {
+    invariant every sort: Sort { @poured.count(sort) == count_all(@pans, @room, sort) }
+
+    @pans[index].advance(@fire, edit @room)
+  }
+
+  drops = replace(edit @room.falling, [])
+  for index, drop in drops {
+    invariant every sort: Sort {
+      @poured.count(sort)
+        == count_all(@pans, @room, sort)
+          + count_drops(drops, sort)
+          - count_drops(drops[..index], sort)
+    }
+
+    deliver(drop, fate_of(drop, @pans, @fire), edit @pans, edit @fire, edit @room)
+  }
+}
+
+fn deliver(drop: Drop, fate: Fate, edit pans: List<Pan>, edit fire: Fire, edit room: Room) {
+  claim every sort: Sort {
+    count_all(pans, room, sort) == count_all(old pans, old room, sort) + sort.among(drop.stuff, 1)
+  }
+
+  match fate {
+    :falling(motion) => room.let_fall(Drop { ..drop, motion })
+    :through_flame(motion) => pass_through_flame(Drop { ..drop, motion }, edit fire, edit room)
+    :into_soup(pan) => pans[pan].stir_in(drop)
+    :onto_tin(place) => pans[place.pan].settle(place.spot, drop.stuff, edit room)
+    :onto_paper(at) => room.soak_up(drop.stuff, at)
+  }
+}
+
+// A drip dampens the flame, and the stronger that is, the more drips it turns to steam.
+fn pass_through_flame(drop: Drop, edit fire: Fire, edit room: Room) {
+  claim every sort: Sort {
+    room.count(sort) == (old room).count(sort) + sort.among(drop.stuff, 1)
+  }
+
+  if drop.stuff is :sugar | :cheese | :pitch { fire.fan(0.04) }
+  if not drop.stuff.is_liquid() { return room.let_fall(drop) }
+  if scatter(room.tick, 5) < fire.strength * 0.7 {
+    room.turn_to_steam(drop.stuff, :hissed, drop.motion.at)
+  } else {
+    room.let_fall(drop)
+  }
+
+  fire.dampen()
+}
+
+// Lets go of one drop. It lands on the tin if that's at hand, and otherwise it falls.
+pub fn Kitchen.pour(edit self, stuff: Stuff, at: Point) {
+  claim every sort: Sort {
+    @poured.count(sort) == (old @poured).count(sort) + sort.among(stuff, 1)
+  }
+
+  number = @poured.total()
+  joins_soup = stuff.is_liquid() and @is_in_a_pan(at)
+  @poured.add(stuff, 1)
+  if not joins_soup and aim.touched(@pans, at) is some(place) {
+    @pans[place.pan].dab(place.spot, stuff, number, edit @room)
+  } else {
+    @room.let_fall(Drop { stuff, motion: from_the_hand(at, number) })
+  }
+}
+
+fn from_the_hand(at: Point, number: Int) -> Motion {
+  velocity = Point(0.35 * jitter(number, 6), 0.5 + scatter(number, 7))
+  Motion { at, velocity, reach: 12 + number % 5 }
+}
+
+// As `pour`, except that it marks bare paper just where it touches, whatever is below.
+pub fn Kitchen.dab(edit self, stuff: Stuff, at: Point) {
+  claim every sort: Sort {
+    @poured.count(sort) == (old @poured).count(sort) + sort.among(stuff, 1)
+  }
+
+  if @is_in_a_pan(at) or aim.touched(@pans, at) is not none or @fire.is_around(at) {
+    return @pour(stuff, at)
+  }
+
+  @poured.add(stuff, 1)
+  @room.soak_up(stuff, at)
+}
+
+fn Kitchen.is_in_a_pan(self, at: Point) -> Bool { @pans.any(pan => pan.vessel.contains(at)) }

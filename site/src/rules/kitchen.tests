@@ -1,0 +1,73 @@
+import ./job { jobs }
+import ./room { Happening }
+
+// The saucepan's fifteenth spot is in its floor, over the fire.
+const over_fire = 14
+const under_the_hole = Point { x: 420.0, y: 319.0 }
+
+fn leaking_at(holes: [Size]) -> Kitchen { Kitchen(Job { recipe: [(:beet, 1400)], holes }) }
+
+fn Kitchen.run(edit self, seconds: Int) {
+  for _ in 0..seconds * 60 { @advance() }
+}
+
+fn Kitchen.has_seen(self, what: Happening) -> Bool {
+  @room.reports.any(report => report.what == what)
+}
+
+test "a sound pan loses nothing but steam" {
+  var kitchen = leaking_at([])
+  kitchen.run(30)
+  expect kitchen.ledger().on_paper == 0 and kitchen.ledger().as_steam > 0
+}
+
+test "each drop that's counted on the paper is reported as a stain of the same stuff" {
+  var kitchen = Kitchen(jobs[0])
+  kitchen.run(30)
+  reports = kitchen.take_reports()
+  expect kitchen.ledger().on_paper > 200
+  for stuff in Stuff.all {
+    expect reports.count(report => report.what == :stained(stuff)) == kitchen.room.paper.of(stuff)
+  }
+
+  expect kitchen.take_reports().is_empty()
+}
+
+test "drips dampen the flame until the tin is too cold for sugar" {
+  (seconds, what) = each((2, Happening.stuck(:sugar)), (30, Happening.refused(:sugar, :too_cold)))
+  var kitchen = leaking_at([over_fire, 17])
+  kitchen.run(seconds)
+  kitchen.dab(:sugar, under_the_hole)
+  expect kitchen.has_seen(what)
+}
+
+test "barley that's poured in finds the hole and swells, and then the tin dries for solder" {
+  var kitchen = leaking_at([over_fire])
+  kitchen.run(3)
+  kitchen.dab(:solder, under_the_hole)
+  expect kitchen.has_seen(:refused(:solder, :too_wet))
+  for _ in 0..4 { kitchen.pour(:barley, Point(500.0, 100.0)) }
+  kitchen.run(16)
+  expect kitchen.pans[0].open_holes() == 0
+  kitchen.dab(:solder, under_the_hole)
+  kitchen.run(120)
+  expect kitchen.pans[0].open_holes() == 0 and kitchen.pans[0].soup.of(:barley) == 4
+}
+
+test "above a pan, a dab marks the paper and a pour joins the soup" {
+  var kitchen = leaking_at([])
+  kitchen.dab(:tomato, Point(450.0, 80.0))
+  kitchen.pour(:cabbage, Point(450.0, 80.0))
+  kitchen.run(2)
+  expect kitchen.room.paper == Tally.from([(:tomato, 1)])
+  expect kitchen.pans[0].soup.of(:cabbage) == 1
+}
+
+type Step = Int where 0 <= it <= 90
+
+test "whatever is poured, wherever, soon comes to rest" (stuff: Stuff, across: Step, down: Step) {
+  var kitchen = leaking_at([])
+  kitchen.pour(stuff, Point(F64(across) * 10.0, F64(down) * 10.0))
+  kitchen.run(5)
+  expect kitchen.ledger().falling == 0
+}
