@@ -1,0 +1,20 @@
+import test_tabs { BrowserTab, TestColor, css, open_blank_tab, wait }
+
+// Few frames make for quick tests, and the kitchen keeps the same time at any rate.
+pub fn open_workshop() -> BrowserTab {
+  tab = open_blank_tab()
+  tab.set_frame_rate(5)
+  tab.visit("/")
+  wait(600ms)
+  tab
+}
+
+// How many of the screen's pixels there are to one unit of the sheet.
+pub fn scale_of(tab: BrowserTab) -> F64 { tab.bounding_box(css("#scene")).width / 900.0 }
+
+pub fn color_on(tab: BrowserTab, canvas: Str, x: F64, y: F64) -> TestColor {
+  scale = scale_of(tab)
+  tab.color_at(css(canvas), x * scale, y * scale)
+}
+
+pub const bare_paper = TestColor { r: 251, g: 246, b: 234, a: 255 }

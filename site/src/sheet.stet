@@ -1,0 +1,53 @@
+// The sheet of paper in the middle of the page, and the loop that keeps it moving.
+import browser
+import ./drawing/easel { Easel }
+import ./drawing/ink { Pen }
+import ./drawing/scene
+import ./painting/wash { cells_across }
+import ./workshop
+
+// Turns frames, which come at any rate, into steady beats. Times are in milliseconds.
+type Metronome { period: F64, owed: F64 = 0.0 }
+
+fn Metronome.beats(edit self, elapsed: F64) -> Int {
+  @owed += elapsed
+  beats = (@owed / @period).round()
+  @owed -= beats * @period
+  beats.to_int_clamped()
+}
+
+fn run(pen: Pen, take easel: Easel) {
+  var kitchen_clock = Metronome { period: 1000.0 / 60.0 }
+  var paint_clock = Metronome { period: 1000.0 / 30.0 }
+  var last_frame = await Window.next_frame()
+  loop {
+    now = await Window.next_frame()
+
+    // A hidden tab gets no frames, and the soup waits for it.
+    elapsed = min(now - last_frame, 250.0)
+    last_frame = now
+    for report in workshop.advance(kitchen_clock.beats(elapsed)) {
+      if report.what is :stained(stuff) { easel.stain(stuff, report.at) }
+    }
+
+    // On a slow machine the paint just dries more slowly.
+    if paint_clock.beats(elapsed) > 0 { easel.advance() }
+    scene.draw(pen, workshop.kitchen)
+  }
+}
+
+pub view Sheet() {
+  task animate {
+    await next_draw()
+    wash_pen = document.element("canvas#wash").get_context("2d") else return
+    grain_pen = document.element("canvas#grain").get_context("2d") else return
+    pen = document.element("canvas#scene").get_context("2d") else return
+    await run(pen, Easel(wash_pen, grain_pen))
+  }
+
+  <div class="sheet">
+    <canvas id="wash" width={cells_across} height={cells_across} aria-hidden="true"></canvas>
+    <canvas id="grain" width="1800" height="1800" aria-hidden="true"></canvas>
+    <canvas id="scene" role="img" aria-label="The workshop"></canvas>
+  </div>
+}

@@ -1,0 +1,21 @@
+// The page's state, and all that a person can do to it.
+import ./rules/job { jobs }
+import ./rules/kitchen { Kitchen }
+import ./rules/room { Report }
+
+// The pan has already been leaking for a while when the tinker gets to it.
+const head_start_ticks = 12 * 60
+
+pub var kitchen = opening_scene(0)
+
+fn opening_scene(job_number: Int) -> Kitchen {
+  var fresh = Kitchen(jobs[job_number % jobs.size])
+  for _ in 0..head_start_ticks { fresh.advance() }
+  fresh
+}
+
+// Lets some ticks pass, and returns what has happened.
+pub fn advance(ticks: Int) -> List<Report> {
+  for _ in 0..ticks { @kitchen.advance() }
+  @kitchen.take_reports()
+}
