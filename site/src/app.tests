@@ -18,3 +18,13 @@ test "the page opens on a painting of where the first drips fell" {
 
   expect color_on(tab, "#wash", 450.0, 80.0) == bare_paper
 }
+
+test "the soup is drawn as deep as it is" {
+  tab = open_workshop()
+
+  // About 1,300 drops are left of the 1,800 that would fill it, so the surface is near y = 194.
+  above = color_on(tab, "#scene", 470.0, 186.0)
+  below = color_on(tab, "#scene", 470.0, 204.0)
+  expect (above.r - above.b).abs() < 12
+  expect (below.g - below.b).abs() + (below.r - below.g).abs() > 40
+}

@@ -3,10 +3,22 @@ import browser
 import ../rules/kitchen { Kitchen }
 import ../rules/point { sheet_size }
 import ./drops
-import ./ink { Pen }
+import ./flames
+import ./ink { Pen, Shape }
+import ./pans
+
+const beam: List<Shape> = [
+  Shape("M16 14 Q450 10 884 15 L882 36 Q450 33 18 37 Z", fill: ink.wood),
+  Shape("M60 23 q90 4 190 0 M330 28 q60 -5 150 -2 M590 22 q90 5 220 3 M536 24 a7 3 0 1 0 0.1 -1"),
+]
 
 pub fn draw(pen: Pen, kitchen: Kitchen) {
+  seconds = F64(kitchen.room.tick) / 60.0
   clear(pen)
+  for pan in kitchen.pans { pans.draw_chain(pen, pan.vessel) }
+  ink.sketch(pen, beam, width: 1.4)
+  flames.draw_fire(pen, kitchen.fire, seconds)
+  for pan in kitchen.pans { pans.draw_pan(pen, pan, seconds) }
   for drop in kitchen.room.falling { drops.draw_falling(pen, drop) }
 }
 
