@@ -2,10 +2,12 @@
 import browser
 import ../rules/kitchen { Kitchen }
 import ../rules/point { sheet_size }
+import ./customer
 import ./drops
 import ./flames
 import ./ink { Pen, Shape }
 import ./pans
+import ./tinker
 
 const beam: List<Shape> = [
   Shape("M16 14 Q450 10 884 15 L882 36 Q450 33 18 37 Z", fill: ink.wood),
@@ -17,6 +19,8 @@ pub fn draw(pen: Pen, kitchen: Kitchen) {
   clear(pen)
   for pan in kitchen.pans { pans.draw_chain(pen, pan.vessel) }
   ink.sketch(pen, beam, width: 1.4)
+  tinker.draw_tinker(pen, kitchen.fire.at, kitchen.pans[0].vessel.at)
+  customer.draw_customer(pen)
   flames.draw_fire(pen, kitchen.fire, seconds)
   for pan in kitchen.pans { pans.draw_pan(pen, pan, seconds) }
   for drop in kitchen.room.falling { drops.draw_falling(pen, drop) }
