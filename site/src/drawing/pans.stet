@@ -118,10 +118,10 @@ fn draw_weather(pen: Pen, spot: Spot) {
   }
 
   if spot.wetness < 5.0 { return }
-  for x in [-22.0, -13.0, 14.0, 24.0] {
+  for x in [-27.0, -15.0, 18.0] {
     radius = 1.0 + spot.wetness / (20.0 + x.abs())
     ink.trace_oval(pen, Point(x, 7.0), radius * 1.3, radius)
-    ink.fill_and_outline(pen, "#b5dcec", width: 0.7)
+    ink.fill_and_outline(pen, "#d5e9ee", width: 0.7)
   }
 }
 

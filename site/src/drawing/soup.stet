@@ -66,16 +66,14 @@ fn adrift(pan: Pan, number: Int, seconds: F64) -> Point {
 
 // Each liquid gets its share of the swirls.
 fn draw_swirls(pen: Pen, pan: Pan, seconds: F64) {
-  count = pan.vessel.model.across * 3 / 2
+  count = pan.vessel.model.across
   for number in 0..count {
     color = color_of(pan.soup.pick(liquids, number * 29) else return)
     at = adrift(pan, number, seconds)
-    radius = 18.0 + pan.depth() * (0.16 + 0.14 * scatter(number, 13))
-    cloud = pen.create_radial_gradient(at.x, at.y, radius * 0.2, at.x, at.y, radius)
-    cloud.add_color_stop(0, color.css(opacity: 0.85))
-    cloud.add_color_stop(1, color.css(opacity: 0.0))
-    pen.fill_style = cloud
-    pen.fill_rect(at.x - radius, at.y - radius, radius * 2.0, radius * 2.0)
+    for (thickness, opacity) in [(13.0, 0.22), (5.0, 0.55)] {
+      ink.trace_line(pen, ribbon(at, thickness * (0.6 + scatter(number, 13)), seconds))
+      ink.fill(pen, color.css(opacity: opacity))
+    }
   }
 
   for number in 0..min(pan.soup.of(:leek) / 40, 14) {
@@ -86,6 +84,17 @@ fn draw_swirls(pen: Pen, pan: Pan, seconds: F64) {
       F64(number) + seconds * 0.4,
     )
   }
+}
+
+// A streak that tapers at both ends. They all bend to the same current, as in marbled paper.
+fn ribbon(at: Point, thickness: F64, seconds: F64) -> List<Point> {
+  List.filled_by(36, step => {
+    along = F64((step - 18).abs()) / 9.0 - 1.0
+    x = at.x + along * 68.0
+    current = 11.0 * (x / 27.0 + at.y / 40.0 + seconds * 0.8).sin()
+    width = thickness * (1.0 - along * along).powi(2)
+    Point(x, at.y + current + if step < 18 { width } else { -width })
+  })
 }
 
 fn draw_bubbles(pen: Pen, pan: Pan, seconds: F64) {

@@ -115,15 +115,16 @@ fn Cell.dry(edit self, loss: F64) {
   settled = if @water == 0.0 { @loose } else { @loose * (settling * @tooth) - @fixed * lifting }
   @fixed += settled
   @loose -= settled
-  pigment = @fixed + @loose
+  pigment = @fixed + @loose / max(@water, 1.0)
   if pigment.red + pigment.green + pigment.blue > darkest {
     @fixed *= 0.97
     @loose *= 0.997
   }
 }
 
+// A deep puddle is no darker than the soup that it's made of.
 fn Wash.shade(edit self, index: Int) {
-  pigment = @cells[index].fixed + @cells[index].loose
+  pigment = @cells[index].fixed + @cells[index].loose / max(@cells[index].water, 1.0)
   @pixels[index * 4] = reflected(paper_color.red, pigment.red)
   @pixels[index * 4 + 1] = reflected(paper_color.green, pigment.green)
   @pixels[index * 4 + 2] = reflected(paper_color.blue, pigment.blue)
