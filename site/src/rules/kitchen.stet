@@ -2,6 +2,7 @@
 import ./aim
 import ./fire { Fire }
 import ./flight { Fate, fate_of }
+import ./hanging
 import ./job { Job }
 import ./noise { jitter, scatter }
 import ./pan { Pan }
@@ -9,7 +10,7 @@ import ./point { Point }
 import ./room { Drop, Motion, Report, Room, count_drops }
 import ./stuff { Sort, Stuff }
 import ./tally { Tally }
-import ./vessel { Vessel }
+import ./vessel { Model, Vessel }
 
 // The first pan is the customer's. `poured` is the soup that came in it, and all that's been added.
 pub type Kitchen {
@@ -21,6 +22,8 @@ pub type Kitchen {
   // Every drop is in a pan, on the paper, gone as steam or still falling. That's true of the total,
   // and of each stuff by itself.
   claim every sort: Sort { @poured.count(sort) == count_all(@pans, @room, sort) }
+  // Nothing else can balance the account by changing what it says was poured.
+  claim every method except [pour, dab] { @poured == old @poured }
 
 spec fn count_all(pans: [Pan], room: Room, sort: Sort) -> Int {
   pans.sum(pan => pan.count(sort)) + room.count(sort)
@@ -59,8 +62,6 @@ pub fn Kitchen.take_reports(edit self) -> List<Report> { replace(edit @room.repo
 
 // Lets a sixtieth of a second pass.
 pub fn Kitchen.advance(edit self) {
-  claim @poured == old @poured
-
   @room.tick += 1
   @fire.recover()
   for index in 0..@pans.size {
@@ -149,3 +150,41 @@ pub fn Kitchen.dab(edit self, stuff: Stuff, at: Point) {
 }
 
 fn Kitchen.is_in_a_pan(self, at: Point) -> Bool { @pans.any(pan => pan.vessel.contains(at)) }
+
+pub fn Kitchen.punch(edit self, at: Point) {
+  place = aim.struck(@pans, at) else return
+  @pans[place.pan].punch(place.spot)
+  @room.report(:punched, @pans[place.pan].spots[place.spot].face())
+}
+
+pub fn Kitchen.wipe(edit self, at: Point) {
+  place = aim.touched(@pans, at) else return
+  @pans[place.pan].wipe(place.spot)
+}
+
+pub fn Kitchen.torch(edit self, at: Point, degrees: F64) {
+  place = aim.touched(@pans, at) else return
+  @pans[place.pan].torch(place.spot, degrees)
+}
+
+pub fn Kitchen.fan(edit self, amount: F64) { @fire.fan(amount) }
+
+pub fn Kitchen.move_fire(edit self, to: Point) {
+  at = to.on_sheet(90.0)
+  if not @pans.any(pan => hanging.crowds_fire(pan.vessel, at)) { @fire.at = at }
+}
+
+pub fn Kitchen.move_pan(edit self, index: Size, to: Point) {
+  moved = @pans[index].vessel.hung_at(to)
+  if hanging.has_room(moved, @pans, @fire.at) { @pans[index].move_to(moved.at) }
+}
+
+pub fn Kitchen.spare_pan(self) -> Model? { Model.all.get(@pans.size) }
+
+// Returns false if there's no pan to spare, or no room for it.
+pub fn Kitchen.hang_pan(edit self) -> Bool {
+  model = @spare_pan() else return false
+  vessel = hanging.place_for(model, @pans, @fire.at) else return false
+  @pans.push(Pan(vessel, Tally()))
+  true
+}

@@ -71,3 +71,31 @@ test "whatever is poured, wherever, soon comes to rest" (stuff: Stuff, across: S
   kitchen.run(5)
   expect kitchen.ledger().falling == 0
 }
+
+test "a pan is hung under a leak, and a hole in that one feeds the next" {
+  var kitchen = leaking_at([22])
+  expect kitchen.hang_pan()
+  kitchen.run(20)
+  milk_pan = kitchen.pans[1].vessel
+  for _ in 0..40 { kitchen.pour(:saffron, milk_pan.at) }
+  kitchen.punch(Point(milk_pan.at.x, milk_pan.floor()))
+  expect kitchen.hang_pan()
+  kitchen.run(40)
+  expect kitchen.pans[2].soup.of(:beet) > 0 and kitchen.pans[2].soup.of(:saffron) > 0
+  expect kitchen.ledger().on_paper == 0
+}
+
+test "there are four pans to spare, and room for them all" {
+  var kitchen = Kitchen(jobs[each(0..jobs.size)])
+  for _ in 0..4 { expect kitchen.hang_pan() }
+  expect not kitchen.hang_pan()
+}
+
+test "neither a pan nor the fire can be moved into a pan" {
+  var kitchen = leaking_at([])
+  expect kitchen.hang_pan()
+  before = copy kitchen
+  kitchen.move_pan(1, Point(450.0, 200.0))
+  kitchen.move_fire(Point(450.0, 200.0))
+  expect kitchen == before
+}

@@ -206,3 +206,15 @@ pub fn Pan.move_to(edit self, at: Point) {
     @spots[index].at = @vessel.spot(index).at
   }
 }
+
+pub fn Pan.wipe(edit self, index: Size) {
+  claim every sort: Sort { @count(sort) == (old self).count(sort) }
+
+  @spots[index].wipe()
+}
+
+pub fn Pan.torch(edit self, index: Size, degrees: F64) {
+  claim every sort: Sort { @count(sort) == (old self).count(sort) }
+
+  @spots[index].torch(degrees)
+}
