@@ -121,13 +121,18 @@ pub fn Kitchen.pour(edit self, stuff: Stuff, at: Point) {
   }
 
   number = @poured.total()
-  joins_soup = stuff.is_liquid() and @is_in_a_pan(at)
+  tin = @tin_for(stuff, at)
   @poured.add(stuff, 1)
-  if not joins_soup and aim.touched(@pans, at) is some(place) {
+  if tin is some(place) {
     @pans[place.pan].dab(place.spot, stuff, number, edit @room)
   } else {
     @room.let_fall(Drop { stuff, motion: from_the_hand(at, number) })
   }
+}
+
+// The tin that a drop would land on. Inside a pan, a liquid always goes into the soup.
+pub fn Kitchen.tin_for(self, stuff: Stuff, at: Point) -> aim.Place? {
+  if stuff.is_liquid() and @is_in_a_pan(at) { none } else { aim.touched(@pans, at) }
 }
 
 fn from_the_hand(at: Point, number: Int) -> Motion {

@@ -1,0 +1,68 @@
+import ./job { jobs }
+
+const bare_paper = Point { x: 200.0, y: 700.0 }
+
+fn wait(ticks: Int, edit hand: Hand, edit kitchen: Kitchen) {
+  for _ in 0..ticks {
+    hand.advance(edit kitchen)
+    kitchen.advance()
+  }
+}
+
+test "a tap dabs, and a hold pours without dabbing too" {
+  (ticks, drops) = each((0, 4), (15, 4), (16, 4), (60, 48))
+  var kitchen = Kitchen(jobs[0]), hand = Hand(:supply(:tomato), bare_paper)
+  hand.press_down(edit kitchen)
+  wait(ticks, edit hand, edit kitchen)
+  hand.lift(edit kitchen)
+  hand.lift(edit kitchen)
+  expect kitchen.poured.of(:tomato) == drops
+}
+
+test "an interrupted tap leaves nothing" {
+  var kitchen = Kitchen(jobs[0]), hand = Hand(:supply(:tomato), bare_paper)
+  hand.press_down(edit kitchen)
+  hand.let_go()
+  wait(60, edit hand, edit kitchen)
+  hand.lift(edit kitchen)
+  expect kitchen.poured.of(:tomato) == 0
+}
+
+test "the tongs carry what they took hold of, until they're lifted" {
+  var kitchen = Kitchen(jobs[0]), hand = Hand(:tongs, Point(460.0, 430.0))
+  hand.press_down(edit kitchen)
+  hand.move_to(bare_paper, edit kitchen)
+  hand.lift(edit kitchen)
+  hand.move_to(Point(700.0, 700.0), edit kitchen)
+  expect kitchen.fire.at == Point(190.0, 690.0)
+}
+
+// Most of these places are on or near a pan.
+type Step = Int where 0 <= it <= 20
+type Move = pick_up(Item) | go(across: Step, down: Step) | press | lift | hang
+
+fn play(moves: [Move]) -> Kitchen {
+  var kitchen = Kitchen(jobs[0]), hand = Hand(:supply(:dough), Point(420.0, 318.0))
+  for move in moves {
+    match move {
+      :pick_up(item) => hand = Hand(item, hand.at)
+      :go(across, down) =>
+        hand.move_to(Point(250.0, 130.0) + Point(F64(across), F64(down)) * 20.0, edit kitchen)
+      :press => hand.press_down(edit kitchen)
+      :lift => hand.lift(edit kitchen)
+      :hang => _ = kitchen.hang_pan()
+    }
+
+    wait(25, edit hand, edit kitchen)
+  }
+
+  kitchen
+}
+
+test "the same moves have the same end, in which no two pans overlap" (moves: List<Move>) {
+  kitchen = play(moves)
+  expect kitchen == play(moves)
+  for pan in kitchen.pans {
+    expect kitchen.pans.count(other => other.vessel.crowds(pan.vessel)) == 1
+  }
+}
