@@ -2,16 +2,92 @@
 
 @palette { color: #9c2352; gray: warm }
 
-.sheet {
-  position: relative;
-  width: 780px;
-  aspect-ratio: 1;
-  background: #fbf6ea;
+:root {
+  --font-sans: "Iowan Old Style", "Palatino Linotype", Palatino, Georgia, "Liberation Serif", serif;
+  --font-heading: var(--font-sans);
+  --font-size: 15px;
+  --radius: 4px;
+  --ink: #3a2c25;
+  --faint-ink: #67544a;
+  --paper: #fbf6ea;
+  --wall: #e9dcc3;
+  --rule: #c7b593;
+  --beet: #9c2352;
 }
 
-.sheet canvas {
-  position: absolute;
-  inset: 0;
-  width: 100%;
-  height: 100%;
+body {
+  background: var(--wall);
+}
+
+h2 {
+  margin: 0;
+  color: var(--faint-ink);
+  font-size: 0.72rem;
+  letter-spacing: 0.14em;
+  text-transform: uppercase;
+}
+
+.workshop {
+  --sheet: min(100dvh - 32px, 100vw - 584px);
+  display: grid;
+  grid-template:
+    "title sheet notes" auto
+    "shelves sheet notes" 1fr
+    / 256px var(--sheet) 256px;
+  gap: 12px 20px;
+  justify-content: center;
+  padding: 16px;
+  color: var(--ink);
+  background: none;
+  line-height: 1.3;
+}
+
+.workshop > header {
+  grid-area: title;
+}
+
+.workshop > header p {
+  margin: 8px 0 0;
+}
+
+h1 {
+  margin: 0;
+  font-size: 2.4rem;
+  line-height: 1;
+}
+
+h1 span {
+  display: block;
+  color: var(--beet);
+  font-size: 0.66em;
+  font-style: italic;
+  font-weight: 400;
+}
+
+/* On a narrower screen the notes go below the sheet. */
+@media (max-width: 1100px) {
+  .workshop {
+    --sheet: min(100dvh - 32px, 100vw - 324px);
+    grid-template:
+      "title sheet" auto
+      "shelves sheet" 1fr
+      "notes notes" auto
+      / 256px var(--sheet);
+  }
+}
+
+@media (max-width: 700px), (max-width: 1100px) and (orientation: portrait) {
+  .workshop {
+    grid-template: "title" "sheet" "shelves" "notes" / minmax(0, 720px);
+    padding: 10px;
+  }
+
+  h1 {
+    font-size: 1.8rem;
+  }
+
+  h1 span {
+    display: inline;
+    font-size: 0.8em;
+  }
 }

@@ -1,11 +1,23 @@
 // Mending With the Soup In: patch a leaking saucepan while all that escapes paints a watercolor.
 import site
 import ./sheet { Sheet }
+import ./shelves { Shelves }
 
 const config = site.Config { wasm: ["site/src/painting/wash"] }
 
 view Page() {
   <main class="workshop light">
+    <header>
+      <h1>"Mending " <span>"With the Soup In"</span></h1>
+      <p>
+        "The customer declines to take it out. Pick something up, then "
+        <b>"tap to dab"</b>
+        " or "
+        <b>"hold to pour"</b>
+        ", anywhere."
+      </p>
+    </header>
+    <Shelves/>
     <Sheet/>
   </main>
 }

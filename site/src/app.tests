@@ -1,4 +1,4 @@
-import test_tabs
+import test_tabs { css }
 import ./helpers { bare_paper, color_on, open_workshop }
 import ./rules/job { jobs }
 import ./rules/kitchen { Kitchen }
@@ -27,4 +27,11 @@ test "the soup is drawn as deep as it is" {
   below = color_on(tab, "#scene", 470.0, 204.0)
   expect (above.r - above.b).abs() < 12
   expect (below.g - below.b).abs() + (below.r - below.g).abs() > 40
+}
+
+test "one thing is held at a time, and the tinker says what it's for" {
+  tab = open_workshop()
+  tab.click("Tongs")
+  expect tab.texts(css(".shelf [aria-pressed=true]")) == ["Tongs"]
+  expect tab.texts(css(".advice")) == ["Tongs. Drag a pan, or the fire. Soup slops if you hurry."]
 }

@@ -1,12 +1,17 @@
 // The page's state, and all that a person can do to it.
+import ./rules/hand { Hand, Item }
 import ./rules/job { jobs }
 import ./rules/kitchen { Kitchen }
+import ./rules/point { Point }
 import ./rules/room { Report }
 
 // The pan has already been leaking for a while when the tinker gets to it.
 const head_start_ticks = 12 * 60
 
 pub var kitchen = opening_scene(0)
+pub var hand = Hand(:supply(:cheese), Point(420.0, 330.0))
+
+pub live held = @hand.item
 
 fn opening_scene(job_number: Int) -> Kitchen {
   var fresh = Kitchen(jobs[job_number % jobs.size])
@@ -19,3 +24,5 @@ pub fn advance(ticks: Int) -> List<Report> {
   for _ in 0..ticks { @kitchen.advance() }
   @kitchen.take_reports()
 }
+
+pub fn pick_up(item: Item) { @hand = Hand(item, @hand.at) }
