@@ -15,6 +15,7 @@
   --beet: #9c2352;
 }
 
+html,
 body {
   background: var(--wall);
 }

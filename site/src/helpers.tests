@@ -18,3 +18,23 @@ pub fn color_on(tab: BrowserTab, canvas: Str, x: F64, y: F64) -> TestColor {
 }
 
 pub const bare_paper = TestColor { r: 251, g: 246, b: 234, a: 255 }
+
+pub fn point_at(tab: BrowserTab, x: F64, y: F64) {
+  scale = scale_of(tab)
+  tab.point_at(css("#scene"), x * scale, y * scale)
+}
+
+pub fn tap_with(tab: BrowserTab, item: Str, x: F64, y: F64) {
+  tab.click(item)
+  point_at(tab, x, y)
+  tab.pointer_down()
+  tab.pointer_up()
+}
+
+pub fn hold_with(tab: BrowserTab, item: Str, x: F64, y: F64, time: Duration) {
+  tab.click(item)
+  point_at(tab, x, y)
+  tab.pointer_down()
+  wait(time)
+  tab.pointer_up()
+}

@@ -14,3 +14,8 @@ canvas {
   width: 100%;
   height: 100%;
 }
+
+#scene {
+  cursor: crosshair;
+  touch-action: none;
+}

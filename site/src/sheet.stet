@@ -3,6 +3,7 @@ import browser
 import ./drawing/easel { Easel }
 import ./drawing/ink { Pen }
 import ./drawing/scene
+import ./gestures
 import ./painting/wash { cells_across }
 import ./workshop
 
@@ -32,7 +33,8 @@ fn run(pen: Pen, take easel: Easel) {
 
     // On a slow machine the paint just dries more slowly.
     if paint_clock.beats(elapsed) > 0 { easel.advance() }
-    scene.draw(pen, workshop.kitchen)
+    scene.draw(pen, workshop.kitchen, workshop.hand.at)
+    if gestures.shows_hand { scene.draw_hand(pen, workshop.hand, workshop.kitchen) }
   }
 }
 
@@ -48,6 +50,20 @@ pub view Sheet() {
   <div class="sheet">
     <canvas id="wash" width={cells_across} height={cells_across} aria-hidden="true"></canvas>
     <canvas id="grain" width="1800" height="1800" aria-hidden="true"></canvas>
-    <canvas id="scene" role="img" aria-label="The workshop"></canvas>
+    <canvas
+      id="scene"
+      role="application"
+      tabindex="0"
+      aria-label="The workshop. The arrow keys move your hand. Tap Space to dab, or hold it to pour."
+      on.pointerdown={gestures.pointer_pressed(event)}
+      on.pointermove={gestures.pointer_moved(event)}
+      on.pointerup={gestures.pointer_lifted(event)}
+      on.pointercancel={gestures.pointer_lost(event)}
+      on.pointerleave={gestures.pointer_lost(event)}
+      on.keydown={gestures.key_pressed(event)}
+      on.keyup={gestures.key_lifted(event)}
+      on.blur={gestures.interrupt()}
+      on.contextmenu={event.prevent_default()}
+    ></canvas>
   </div>
 }

@@ -21,8 +21,16 @@ fn opening_scene(job_number: Int) -> Kitchen {
 
 // Lets some ticks pass, and returns what has happened.
 pub fn advance(ticks: Int) -> List<Report> {
-  for _ in 0..ticks { @kitchen.advance() }
+  for _ in 0..ticks {
+    @hand.advance(edit @kitchen)
+    @kitchen.advance()
+  }
+
   @kitchen.take_reports()
 }
 
 pub fn pick_up(item: Item) { @hand = Hand(item, @hand.at) }
+pub fn move_hand(at: Point) { @hand.move_to(at, edit @kitchen) }
+pub fn press() { @hand.press_down(edit @kitchen) }
+pub fn lift() { @hand.lift(edit @kitchen) }
+pub fn let_go() { @hand.let_go() }

@@ -1,12 +1,16 @@
 // The pen-and-ink drawing that lies over the painting, from back to front.
 import browser
+import ../rules/hand { Hand }
 import ../rules/kitchen { Kitchen }
-import ../rules/point { sheet_size }
+import ../rules/point { Point, sheet_size }
 import ./customer
 import ./drops
 import ./flames
 import ./ink { Pen, Shape }
+import ./items
 import ./pans
+import ./patches
+import ./soup { soup_color }
 import ./tinker
 
 const beam: List<Shape> = [
@@ -14,16 +18,34 @@ const beam: List<Shape> = [
   Shape("M60 23 q90 4 190 0 M330 28 q60 -5 150 -2 M590 22 q90 5 220 3 M536 24 a7 3 0 1 0 0.1 -1"),
 ]
 
-pub fn draw(pen: Pen, kitchen: Kitchen) {
+pub fn draw(pen: Pen, kitchen: Kitchen, gaze: Point) {
   seconds = F64(kitchen.room.tick) / 60.0
   clear(pen)
   for pan in kitchen.pans { pans.draw_chain(pen, pan.vessel) }
   ink.sketch(pen, beam, width: 1.4)
-  tinker.draw_tinker(pen, kitchen.fire.at, kitchen.pans[0].vessel.at)
+  tinker.draw_tinker(pen, kitchen.fire.at, gaze)
   customer.draw_customer(pen)
   flames.draw_fire(pen, kitchen.fire, seconds)
-  for pan in kitchen.pans { pans.draw_pan(pen, pan, seconds) }
+  for pan in kitchen.pans {
+    pans.draw_pan(pen, pan, seconds)
+    color = soup_color(pan.soup)
+    for spot in pan.spots { patches.draw_patch(pen, spot, color, seconds) }
+  }
+
   for drop in kitchen.room.falling { drops.draw_falling(pen, drop) }
+}
+
+// A ring shows where a press would land, and the thing that's held tips toward it.
+pub fn draw_hand(pen: Pen, hand: Hand, kitchen: Kitchen) {
+  target = hand.target(kitchen).map(place => kitchen.pans[place.pan].spots[place.spot].at)
+  radius = if target is none { 5.0 } else { 19.0 }
+  ink.trace_oval(pen, target else hand.at, radius, radius)
+  ink.stroke(pen, ink.linen, 4.5)
+  ink.stroke(pen, "#9c2352", 2.0)
+  ink.placed(pen, hand.at + Point(34.0, -30.0), if hand.is_pressed() { -0.6 } else { 0.0 }, () => {
+    pen.translate(-24, -24)
+    ink.sketch(pen, items.picture_of(hand.item), width: 1.5)
+  })
 }
 
 // Also fits the canvas to its place on the screen, so that lines are sharp.

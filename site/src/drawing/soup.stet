@@ -16,7 +16,7 @@ const most_morsels = 40
 pub fn soup_color(soup: Tally) -> Color {
   var sum = color_of(:water), weights = 1.0
   for stuff in Stuff.all {
-    weight = (10.0 * F64(soup.of(stuff))).powi(4)
+    weight = (10.0 * F64(soup.of(stuff))).powi(8)
     sum += color_of(stuff) * weight
     weights += weight
   }

@@ -1,0 +1,67 @@
+import test_tabs { BrowserTab, css, wait }
+import ./helpers { bare_paper, color_on, open_workshop, point_at, scale_of, tap_with }
+
+with test_tabs
+
+fn is_blue_at(tab: BrowserTab, x: F64, y: F64) -> Bool {
+  color = color_on(tab, "#wash", x, y)
+  color.b > color.r + 40
+}
+
+test "a tap paints just where it's made, in the color that's held" {
+  tab = open_workshop()
+  tap_with(tab, "Cabbage", 780.0, 100.0)
+  tap_with(tab, "Tomato", 80.0, 200.0)
+  wait(400ms)
+  expect is_blue_at(tab, 780.0, 100.0)
+  expect color_on(tab, "#wash", 80.0, 200.0).r > color_on(tab, "#wash", 80.0, 200.0).b + 100
+}
+
+test "the keys move the hand and dab" {
+  tab = open_workshop()
+  tab.click("Cabbage")
+  point_at(tab, 700.0, 160.0)
+  tab.focus(css("#scene"))
+  for key in ["right", "right", "right", "up", "up", "space"] { tab.press(key) }
+  wait(400ms)
+  expect is_blue_at(tab, 760.0, 120.0)
+  expect color_on(tab, "#wash", 700.0, 160.0) == bare_paper
+}
+
+test "a second finger neither takes over a pour nor ends it, and an interruption does end it" {
+  tab = open_workshop()
+  scale = scale_of(tab)
+  tab.click("Cabbage")
+  tab.finger_down(css("#scene"), 700.0 * scale, 60.0 * scale)
+  tab.finger_down(css("#scene"), 80.0 * scale, 180.0 * scale, finger: 2)
+  tab.finger_up(finger: 2)
+  tab.finger_move(css("#scene"), 820.0 * scale, 60.0 * scale)
+  wait(800ms)
+  expect is_blue_at(tab, 820.0, 90.0)
+  expect color_on(tab, "#wash", 80.0, 180.0) == bare_paper
+  tab.cancel_touch()
+  point_at(tab, 80.0, 150.0)
+  wait(800ms)
+  expect color_on(tab, "#wash", 80.0, 180.0) == bare_paper
+}
+
+test "cheese on a hole descends as a hammock" {
+  tab = open_workshop()
+  tap_with(tab, "Cheese", 580.0, 315.0)
+  wait(2s)
+  expect color_on(tab, "#scene", 580.0, 355.0).a == 0
+  wait(12s)
+  expect color_on(tab, "#scene", 580.0, 355.0).a > 100
+}
+
+test "the tongs drag the fire" {
+  tab = open_workshop()
+  tab.click("Tongs")
+  point_at(tab, 450.0, 425.0)
+  tab.pointer_down()
+  point_at(tab, 760.0, 185.0)
+  tab.pointer_up()
+  wait(400ms)
+  expect color_on(tab, "#scene", 720.0, 179.0).a == 255
+  expect color_on(tab, "#scene", 480.0, 440.0).a == 0
+}
