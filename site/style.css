@@ -51,6 +51,14 @@ h2 {
   margin: 8px 0 0;
 }
 
+.notes {
+  display: flex;
+  flex-direction: column;
+  grid-area: notes;
+  gap: 12px;
+  max-height: var(--sheet);
+}
+
 h1 {
   margin: 0;
   font-size: 2.4rem;
@@ -74,6 +82,10 @@ h1 span {
       "shelves sheet" 1fr
       "notes notes" auto
       / 256px var(--sheet);
+  }
+
+  .notes {
+    max-height: none;
   }
 }
 

@@ -1,5 +1,7 @@
 // Mending With the Soup In: patch a leaking saucepan while all that escapes paints a watercolor.
 import site
+import ./controls { Controls }
+import ./notebook { Notebook }
 import ./sheet { Sheet }
 import ./shelves { Shelves }
 
@@ -19,5 +21,9 @@ view Page() {
     </header>
     <Shelves/>
     <Sheet/>
+    <aside class="notes">
+      <Controls/>
+      <Notebook/>
+    </aside>
   </main>
 }

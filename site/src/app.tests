@@ -6,6 +6,7 @@ import ./rules/kitchen { Kitchen }
 with test_tabs
 
 test "the page opens on a painting of where the first drips fell" {
+  set_time_limit(2m)
   tab = open_workshop()
   var kitchen = Kitchen(jobs[0])
   for _ in 0..120 { kitchen.advance() }
@@ -20,6 +21,7 @@ test "the page opens on a painting of where the first drips fell" {
 }
 
 test "the soup is drawn as deep as it is" {
+  set_time_limit(2m)
   tab = open_workshop()
 
   // About 1,300 drops are left of the 1,800 that would fill it, so the surface is near y = 194.
@@ -30,6 +32,7 @@ test "the soup is drawn as deep as it is" {
 }
 
 test "one thing is held at a time, and the tinker says what it's for" {
+  set_time_limit(2m)
   tab = open_workshop()
   tab.click("Tongs")
   expect tab.texts(css(".shelf [aria-pressed=true]")) == ["Tongs"]

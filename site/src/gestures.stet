@@ -35,6 +35,13 @@ pub fn pointer_lost(event: PointerEvent) {
   if not is_ignored(event) { interrupt() }
 }
 
+// Shows the hand at a place on the sheet, unless it's busy.
+pub fn point_out(at: Point) {
+  if workshop.hand.is_pressed() { return }
+  @shows_hand = true
+  workshop.move_hand(at)
+}
+
 pub fn interrupt() {
   @pressing = none
   @shows_hand = false

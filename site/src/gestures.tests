@@ -9,6 +9,7 @@ fn is_blue_at(tab: BrowserTab, x: F64, y: F64) -> Bool {
 }
 
 test "a tap paints just where it's made, in the color that's held" {
+  set_time_limit(2m)
   tab = open_workshop()
   tap_with(tab, "Cabbage", 780.0, 100.0)
   tap_with(tab, "Tomato", 80.0, 200.0)
@@ -18,6 +19,7 @@ test "a tap paints just where it's made, in the color that's held" {
 }
 
 test "the keys move the hand and dab" {
+  set_time_limit(2m)
   tab = open_workshop()
   tab.click("Cabbage")
   point_at(tab, 700.0, 160.0)
@@ -29,6 +31,7 @@ test "the keys move the hand and dab" {
 }
 
 test "a second finger neither takes over a pour nor ends it, and an interruption does end it" {
+  set_time_limit(2m)
   tab = open_workshop()
   scale = scale_of(tab)
   tab.click("Cabbage")
@@ -46,6 +49,7 @@ test "a second finger neither takes over a pour nor ends it, and an interruption
 }
 
 test "cheese on a hole descends as a hammock" {
+  set_time_limit(2m)
   tab = open_workshop()
   tap_with(tab, "Cheese", 580.0, 315.0)
   wait(2s)
@@ -55,6 +59,7 @@ test "cheese on a hole descends as a hammock" {
 }
 
 test "the tongs drag the fire" {
+  set_time_limit(2m)
   tab = open_workshop()
   tab.click("Tongs")
   point_at(tab, 450.0, 425.0)

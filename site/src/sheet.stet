@@ -12,7 +12,7 @@ type Metronome { period: F64, owed: F64 = 0.0 }
 
 fn Metronome.beats(edit self, elapsed: F64) -> Int {
   @owed += elapsed
-  beats = (@owed / @period).round()
+  beats = (@owed / @period).round_half_ceiling()
   @owed -= beats * @period
   beats.to_int_clamped()
 }
@@ -25,7 +25,7 @@ fn run(pen: Pen, take easel: Easel) {
     now = await Window.next_frame()
 
     // A hidden tab gets no frames, and the soup waits for it.
-    elapsed = min(now - last_frame, 250.0)
+    elapsed = if workshop.is_paused { 0.0 } else { min(now - last_frame, 250.0) }
     last_frame = now
     for report in workshop.advance(kitchen_clock.beats(elapsed)) {
       if report.what is :stained(stuff) { easel.stain(stuff, report.at) }

@@ -10,8 +10,10 @@ const head_start_ticks = 12 * 60
 
 pub var kitchen = opening_scene(0)
 pub var hand = Hand(:supply(:cheese), Point(420.0, 330.0))
+pub var is_paused = false
 
 pub live held = @hand.item
+pub live has_spare_pan = @kitchen.spare_pan() is not none
 
 fn opening_scene(job_number: Int) -> Kitchen {
   var fresh = Kitchen(jobs[job_number % jobs.size])
@@ -34,3 +36,13 @@ pub fn move_hand(at: Point) { @hand.move_to(at, edit @kitchen) }
 pub fn press() { @hand.press_down(edit @kitchen) }
 pub fn lift() { @hand.lift(edit @kitchen) }
 pub fn let_go() { @hand.let_go() }
+
+pub fn tap(at: Point) {
+  let_go()
+  move_hand(at)
+  press()
+  lift()
+}
+
+pub fn hang_pan() { _ = @kitchen.hang_pan() }
+pub fn toggle_pause() { @is_paused = not @is_paused }

@@ -1,0 +1,21 @@
+.controls {
+  display: grid;
+  grid-template-columns: 1fr 1fr;
+  gap: 6px;
+}
+
+button {
+  gap: 5px;
+  padding-inline: 4px;
+  font-size: 0.9rem;
+}
+
+button:not(.primary) {
+  border-color: var(--rule);
+  background: var(--paper);
+  color: var(--ink);
+}
+
+button:not(.primary):hover {
+  border-color: var(--ink);
+}

@@ -1,0 +1,74 @@
+.notebook {
+  display: grid;
+  grid-template-columns: repeat(auto-fill, minmax(210px, 1fr));
+  gap: 14px 24px;
+  min-height: 0;
+  padding: 12px;
+  overflow-y: auto;
+  background: var(--paper);
+  box-shadow: 0 1px 2px rgb(58 44 37 / 0.3);
+  font-variant-numeric: lining-nums tabular-nums;
+  scrollbar-width: thin;
+}
+
+dl, dd, h3, p {
+  margin: 0;
+}
+
+dl {
+  display: block;
+}
+
+dl div {
+  display: flex;
+  justify-content: space-between;
+  padding-top: 3px;
+  border-bottom: 1px dotted var(--rule);
+}
+
+dt {
+  color: inherit;
+  font: inherit;
+}
+
+h3 {
+  font-size: 0.94rem;
+}
+
+em {
+  color: var(--beet);
+  font-weight: 400;
+}
+
+em.sealed {
+  color: #256b45;
+}
+
+p, small {
+  color: var(--faint-ink);
+  font-size: 0.82rem;
+}
+
+.hole {
+  display: block;
+  width: 100%;
+  margin-top: 5px;
+  padding: 2px 0 2px 8px;
+  border-left: 3px solid #3f9a68;
+  border-radius: 0;
+  line-height: 1.2;
+  text-align: left;
+  cursor: pointer;
+}
+
+.hole.open {
+  border-color: var(--beet);
+}
+
+.hole:hover {
+  background: var(--wall);
+}
+
+.hole small {
+  display: block;
+}

@@ -1,0 +1,52 @@
+// The tinker's notebook, which accounts for every drop and reports on every hole.
+import ./gestures
+import ./labels
+import ./notes { HoleNote, PanNote, note_on }
+import ./workshop
+
+live ledger = workshop.kitchen.ledger()
+live pan_notes = workshop.kitchen.pans.map(pan => note_on(pan))
+
+pub view Notebook() {
+  <div class="notebook">
+    <section class="ledger">
+      <h2>"All {@ledger.poured.with_commas()} drops"</h2>
+      <dl>
+        <Entry label="In a pan" drops={@ledger.in_pans}/>
+        <Entry label="On the paper" drops={@ledger.on_paper}/>
+        <Entry label="Gone as steam" drops={@ledger.as_steam}/>
+        <Entry label="On the way down" drops={@ledger.falling}/>
+      </dl>
+    </section>
+    for note in @pan_notes { <PanReport note={note}/> }
+  </div>
+}
+
+view Entry(label: Str, drops: Int) {
+  <div><dt>{label}</dt><dd>{drops.with_commas()}</dd></div>
+}
+
+view PanReport(note: PanNote) {
+  <section class="pan">
+    <h3>
+      "{note.name}: " <em class.sealed={not note.holes.any(hole => hole.is_open)}>{note.state}</em>
+    </h3>
+    <p>{note.contents}</p>
+    for hole in note.holes { <HoleReport hole={hole}/> }
+  </section>
+}
+
+// Pressing a hole's entry taps that hole, which saves aiming.
+view HoleReport(hole: HoleNote) {
+  <button
+    class="plain hole"
+    class.open={hole.is_open}
+    aria-description="Press to use: {labels.name_of(workshop.held)}"
+    on.pointerenter={gestures.point_out(hole.at)}
+    on.pointerleave={gestures.pointer_lost(event)}
+    on.click={workshop.tap(hole.at)}
+  >
+    <span>"{hole.place}: {hole.state}"</span>
+    <small>{hole.readings}</small>
+  </button>
+}

@@ -1,0 +1,61 @@
+import test_tabs { BrowserTab, css, wait }
+import ./helpers { hold_with, open_workshop, tap_with }
+
+with test_tabs
+
+// In a pan, on the paper, gone as steam, and on the way down.
+fn figures(tab: BrowserTab) -> List<Int> {
+  tab.texts(css(".ledger dd"))
+    .map(text => text.replace(",", "").to_int() else panic("not a number"))
+}
+
+test "the ledger puts each drop in the right place, and adds up" {
+  set_time_limit(2m)
+  tab = open_workshop()
+  tab.click("Pause")
+  before = figures(tab)
+  expect before.sum() == 1460 and before[1] > before[2] > before[3] > 0
+  tap_with(tab, "Tomato", 200.0, 700.0)
+  tap_with(tab, "Rivet", 420.0, 315.0)
+  for _ in 0..2 { tap_with(tab, "Barley", 450.0, 220.0) }
+  wait(1s)
+  expect figures(tab) == [before[0] + 1, before[1] + 4, before[2], before[3] + 8]
+  expect tab.texts(css(".ledger h2")) == ["All 1,473 drops"]
+  tab.click("Carry on")
+  wait(3s)
+  expect figures(tab).sum() == 1473 and figures(tab)[2] > before[2]
+}
+
+test "rag, blowlamp and solder mend the saucepan with the soup in" {
+  set_time_limit(2m)
+  tab = open_workshop()
+  expect tab.texts(css(".pan h3")) == ["Saucepan: 4 leaks"]
+  for hole in 1..=4 {
+    for item in ["Rag", "Blowlamp", "Solder"] {
+      tab.click(item)
+      tab.click(css(".hole:nth-of-type({hole})"))
+    }
+  }
+
+  wait(4s)
+  expect tab.texts(css(".pan h3")) == ["Saucepan: mended, with the soup in"]
+  expect tab.texts(css(".hole span"))
+    == ["Left wall", "Mid floor", "Right floor", "Right wall"].map(
+      place => "{place}: solder, holding"
+    )
+  expect figures(tab)[3] == 0
+}
+
+test "a pan that's hung underneath collects a soup of its own, and can be holed in turn" {
+  set_time_limit(2m)
+  tab = open_workshop()
+  tab.click("Hang a pan")
+  expect tab.texts(css(".pan h3"))[1] == "Milk pan: sound"
+  hold_with(tab, "Tomato", 380.0, 470.0, 1s)
+  wait(1s)
+  expect tab.texts(css(".pan p"))[1].starts_with("Tomato, ")
+  tap_with(tab, "Punch", 410.0, 560.0)
+  expect tab.texts(css(".pan h3"))[1] == "Milk pan: 1 leak"
+  for _ in 0..3 { tab.click("Hang a pan") }
+  expect tab.count(css(".pan")) == 5 and tab.is_disabled("Hang a pan")
+}

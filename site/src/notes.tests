@@ -1,0 +1,33 @@
+import ./rules/vessel { Vessel }
+
+fn holed_pan(patch: Patch?, heat: F64, wetness: F64, weight: Size) -> Pan {
+  var pan =
+    Pan(Vessel { model: :mug, at: Point(450.0, 500.0) }, Tally.from([(:leek, 20), (:beet, 41)]))
+  pan.spots[5] = Spot { ..pan.spots[5], bore: 1, patch, heat, wetness, weight }
+  pan
+}
+
+test "a note names whatever is happening to the patch" {
+  (heat, wetness, weight, state) = each(
+    (20.0, 0.0, 10, "dough, raw"),
+    (120.0, 0.0, 10, "dough, baking"),
+    (190.0, 0.0, 10, "dough, scorching"),
+    (20.0, 50.0, 10, "dough, going soggy"),
+    (20.0, 0.0, 90, "dough, bulging"),
+  )
+  expect note_on(
+    holed_pan(Patch { material: :dough, drops: 4 }, heat, wetness, weight)
+  ).holes[0].state == state
+}
+
+test "a note gives the pan's contents, and the three things that its patch feels" {
+  note = note_on(holed_pan(Patch { material: :pitch, drops: 4 }, 64.5, 12.0, 38))
+  expect (note.name, note.state, note.contents)
+    == ("Tin mug", "mended, with the soup in", "Beet, 61 drops, 20°")
+  expect (note.holes[0].place, note.holes[0].readings)
+    == ("Left floor", "64°, damp, weight 38, bears 120")
+}
+
+test "a weeping rivet isn't a mend" {
+  expect note_on(holed_pan(Patch { material: :rivet }, 20.0, 0.0, 38)).state == "1 leak"
+}
