@@ -1,5 +1,5 @@
-import test_tabs { css }
-import ./helpers { bare_paper, color_on, open_workshop }
+import test_tabs { becomes_true, css }
+import ./helpers { bare_paper, color_on, open_workshop, tap_with }
 import ./rules/job { jobs }
 import ./rules/kitchen { Kitchen }
 
@@ -37,4 +37,21 @@ test "one thing is held at a time, and the tinker says what it's for" {
   tab.click("Tongs")
   expect tab.texts(css(".shelf [aria-pressed=true]")) == ["Tongs"]
   expect tab.texts(css(".advice")) == ["Tongs. Drag a pan, or the fire. Soup slops if you hurry."]
+}
+
+test "the caption tells the story of a hole" {
+  set_time_limit(2m)
+  tab = open_workshop()
+  steps = [
+    ("Solder", "Solder skitters off the wet tin."),
+    ("Sugar", "The tin is too cool for sugar. Try the bellows or the blowlamp."),
+    ("Egg", "The egg has set."),
+    ("Sugar", "The sugar seals beautifully."),
+    ("Bellows", "The sugar has caught fire."),
+    ("Bellows", "The sugar has burnt through."),
+  ]
+  for (item, caption) in steps {
+    tap_with(tab, item, 420.0, 315.0)
+    expect becomes_true(20s, () => tab.texts(css(".caption")) == [caption])
+  }
 }

@@ -3,6 +3,7 @@ import browser
 import ./drawing/easel { Easel }
 import ./drawing/ink { Pen }
 import ./drawing/scene
+import ./drawing/wisps { Wisps }
 import ./gestures
 import ./painting/wash { cells_across }
 import ./workshop
@@ -12,7 +13,7 @@ type Metronome { period: F64, owed: F64 = 0.0 }
 
 fn Metronome.beats(edit self, elapsed: F64) -> Int {
   @owed += elapsed
-  beats = (@owed / @period).round_half_ceiling()
+  beats = max((@owed / @period).round(), 0.0)
   @owed -= beats * @period
   beats.to_int_clamped()
 }
@@ -20,6 +21,7 @@ fn Metronome.beats(edit self, elapsed: F64) -> Int {
 fn run(pen: Pen, take easel: Easel) {
   var kitchen_clock = Metronome { period: 1000.0 / 60.0 }
   var paint_clock = Metronome { period: 1000.0 / 30.0 }
+  var wisps = Wisps()
   var last_frame = await Window.next_frame()
   loop {
     now = await Window.next_frame()
@@ -29,11 +31,13 @@ fn run(pen: Pen, take easel: Easel) {
     last_frame = now
     for report in workshop.advance(kitchen_clock.beats(elapsed)) {
       if report.what is :stained(stuff) { easel.stain(stuff, report.at) }
+      wisps.notice(report, workshop.kitchen.room.tick)
     }
 
     // On a slow machine the paint just dries more slowly.
     if paint_clock.beats(elapsed) > 0 { easel.advance() }
     scene.draw(pen, workshop.kitchen, workshop.hand.at)
+    wisps.draw(pen, workshop.kitchen.room.tick)
     if gestures.shows_hand { scene.draw_hand(pen, workshop.hand, workshop.kitchen) }
   }
 }
@@ -65,5 +69,6 @@ pub view Sheet() {
       on.blur={gestures.interrupt()}
       on.contextmenu={event.prevent_default()}
     ></canvas>
+    <p class="caption" role="status">{workshop.caption}</p>
   </div>
 }

@@ -1,4 +1,5 @@
 // The page's state, and all that a person can do to it.
+import ./remarks { remark_on }
 import ./rules/hand { Hand, Item }
 import ./rules/job { jobs }
 import ./rules/kitchen { Kitchen }
@@ -11,6 +12,7 @@ const head_start_ticks = 12 * 60
 pub var kitchen = opening_scene(0)
 pub var hand = Hand(:supply(:cheese), Point(420.0, 330.0))
 pub var is_paused = false
+pub var caption = "The saucepan leaks. Try some cheese on one of its holes."
 
 pub live held = @hand.item
 pub live has_spare_pan = @kitchen.spare_pan() is not none
@@ -28,7 +30,12 @@ pub fn advance(ticks: Int) -> List<Report> {
     @kitchen.advance()
   }
 
-  @kitchen.take_reports()
+  reports = @kitchen.take_reports()
+  for report in reports {
+    if remark_on(report.what) is some(remark) { @caption = remark }
+  }
+
+  reports
 }
 
 pub fn pick_up(item: Item) { @hand = Hand(item, @hand.at) }
@@ -44,5 +51,13 @@ pub fn tap(at: Point) {
   lift()
 }
 
-pub fn hang_pan() { _ = @kitchen.hang_pan() }
+pub fn hang_pan() {
+  model = @kitchen.spare_pan() else return
+  @caption = if @kitchen.hang_pan() {
+    "The {model.noun} is hung. The tongs will move it."
+  } else {
+    "There is no room for the {model.noun}."
+  }
+}
+
 pub fn toggle_pause() { @is_paused = not @is_paused }

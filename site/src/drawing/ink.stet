@@ -12,6 +12,8 @@ pub const wood = "#c39a62"
 pub const brass = "#dcae48"
 pub const linen = "#fffdf6"
 
+pub const typeface = "Palatino, Georgia, 'Liberation Serif', serif"
+
 // An outline in SVG's path language. One with no fill is just a line.
 pub data Shape { path: Text, fill: Text }
 
