@@ -1,5 +1,6 @@
 // What's on each shelf, what it's called, and what the tinker knows about it.
 import ./rules/hand { Item }
+import ./rules/words { capitalized }
 
 pub const metalwork: List<Item> = [
   :supply(:solder), :supply(:rivet), :supply(:pitch), :rag, :blowlamp, :bellows, :punch, :tongs,
@@ -10,10 +11,6 @@ pub const groceries: List<Item> = [
   :supply(:water), :supply(:leek), :supply(:beet), :supply(:saffron), :supply(:spinach),
   :supply(:tomato), :supply(:cabbage),
 ]
-
-pub fn capitalized(words: Str) -> Text {
-  if words.is_empty() { "" } else { words[..1].upper_ascii() + words[1..] }
-}
 
 pub fn name_of(item: Item) -> Text {
   match item {

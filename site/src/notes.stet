@@ -1,5 +1,4 @@
 // What the tinker's notebook says about each pan and each hole.
-import ./labels { capitalized }
 import ./rules/material { Material }
 import ./rules/pan { Pan }
 import ./rules/patch { Conditions, Patch }
@@ -7,6 +6,7 @@ import ./rules/point { Point }
 import ./rules/spot { Spot }
 import ./rules/stuff { Stuff }
 import ./rules/tally { Tally }
+import ./rules/words { capitalized }
 
 pub data HoleNote {
   key id: Int,

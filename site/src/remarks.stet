@@ -1,8 +1,8 @@
 // The caption under the picture, which says why things happen.
-import ./labels { capitalized }
 import ./rules/material { Material }
 import ./rules/patch { Cause, Refusal }
 import ./rules/room { Happening }
+import ./rules/words { capitalized }
 
 pub fn remark_on(what: Happening) -> Text? {
   match what {

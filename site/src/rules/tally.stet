@@ -18,6 +18,12 @@ pub fn Tally.from(recipe: [(Stuff, Size)]) -> Tally {
   tally
 }
 
+pub fn Tally.filled_by(drops_of: pure fn(Stuff) -> Size) -> Tally {
+  claim every stuff: Stuff { result.of(stuff) == drops_of(stuff) }
+
+  Tally { counts: Stuff.all.map(stuff => Int(drops_of(stuff))) }
+}
+
 pub fn Tally.of(self, stuff: Stuff) -> Int { @counts[Int(stuff)] }
 pub fn Tally.total(self) -> Int { @counts.sum() }
 
