@@ -19,3 +19,9 @@ button:not(.primary) {
 button:not(.primary):hover {
   border-color: var(--ink);
 }
+
+.primary {
+  grid-column: 1 / -1;
+  min-height: 2.8rem;
+  font-size: 1.15rem;
+}

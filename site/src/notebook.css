@@ -72,3 +72,12 @@ p, small {
 .hole small {
   display: block;
 }
+
+blockquote {
+  display: grid;
+  margin: 6px 0;
+  padding: 5px 8px;
+  border: 0;
+  background: #f3ead3;
+  color: inherit;
+}

@@ -2,6 +2,7 @@
 import ./gestures
 import ./labels
 import ./notes { HoleNote, PanNote, note_on }
+import ./rules/verdict { Verdict }
 import ./workshop
 
 live ledger = workshop.kitchen.ledger()
@@ -18,7 +19,9 @@ pub view Notebook() {
         <Entry label="On the way down" drops={@ledger.falling}/>
       </dl>
     </section>
-    for note in @pan_notes { <PanReport note={note}/> }
+    for index, note in @pan_notes {
+      <PanReport note={note} verdict={workshop.verdicts.get(index)}/>
+    }
   </div>
 }
 
@@ -26,12 +29,15 @@ view Entry(label: Str, drops: Int) {
   <div><dt>{label}</dt><dd>{drops.with_commas()}</dd></div>
 }
 
-view PanReport(note: PanNote) {
+view PanReport(note: PanNote, verdict: Verdict?) {
   <section class="pan">
     <h3>
       "{note.name}: " <em class.sealed={not note.holes.any(hole => hole.is_open)}>{note.state}</em>
     </h3>
     <p>{note.contents}</p>
+    if verdict is some(said) {
+      <blockquote><i>"“{said.words}”"</i><small>"In the spoon: {said.evidence}"</small></blockquote>
+    }
     for hole in note.holes { <HoleReport hole={hole}/> }
   </section>
 }

@@ -34,3 +34,45 @@ canvas {
   text-align: center;
   pointer-events: none;
 }
+
+.speech {
+  position: absolute;
+  right: 2%;
+  bottom: 73.5%;
+  display: grid;
+  gap: 0.25em;
+  width: max(27.5%, 12rem);
+  padding: 0.6em 0.8em;
+  border: 1.5px solid var(--ink);
+  border-radius: 14px 18px 12px 20px;
+  background: #fffdf6;
+  font-size: clamp(0.7rem, 2.1cqw, 1.2rem);
+  line-height: 1.15;
+  pointer-events: none;
+}
+
+.speech::after {
+  content: "";
+  position: absolute;
+  right: 11cqw;
+  bottom: -8px;
+  width: 14px;
+  height: 14px;
+  border: solid var(--ink);
+  border-width: 0 1.5px 1.5px 0;
+  background: inherit;
+  transform: skewX(25deg) rotate(45deg);
+}
+
+.speech small {
+  color: var(--faint-ink);
+  font-size: 0.85em;
+}
+
+.speech strong {
+  font-size: 1.15em;
+}
+
+.speech span {
+  font-style: italic;
+}

@@ -6,6 +6,7 @@ import ./drawing/scene
 import ./drawing/wisps { Wisps }
 import ./gestures
 import ./painting/wash { cells_across }
+import ./rules/lunch { Lunch }
 import ./workshop
 
 // Turns frames, which come at any rate, into steady beats. Times are in milliseconds.
@@ -36,7 +37,7 @@ fn run(pen: Pen, take easel: Easel) {
 
     // On a slow machine the paint just dries more slowly.
     if paint_clock.beats(elapsed) > 0 { easel.advance() }
-    scene.draw(pen, workshop.kitchen, workshop.hand.at)
+    scene.draw(pen, workshop.kitchen, workshop.lunch else Lunch(), workshop.hand.at)
     wisps.draw(pen, workshop.kitchen.room.tick)
     if gestures.shows_hand { scene.draw_hand(pen, workshop.hand, workshop.kitchen) }
   }
@@ -69,6 +70,15 @@ pub view Sheet() {
       on.blur={gestures.interrupt()}
       on.contextmenu={event.prevent_default()}
     ></canvas>
+    <div aria-live="polite">
+      if workshop.lunch is some(lunch) and lunch.verdict is some(verdict) {
+        <div class="speech">
+          <small>"From the {workshop.kitchen.pans[lunch.pan].vessel.model.noun}"</small>
+          <strong>"“{verdict.words}”"</strong>
+          <span>{verdict.aside}</span>
+        </div>
+      }
+    </div>
     <p class="caption" role="status">{workshop.caption}</p>
   </div>
 }

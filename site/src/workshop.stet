@@ -3,8 +3,10 @@ import ./remarks { remark_on }
 import ./rules/hand { Hand, Item }
 import ./rules/job { jobs }
 import ./rules/kitchen { Kitchen }
+import ./rules/lunch { Lunch }
 import ./rules/point { Point }
 import ./rules/room { Report }
+import ./rules/verdict { Verdict }
 
 // The pan has already been leaking for a while when the tinker gets to it.
 const head_start_ticks = 12 * 60
@@ -13,6 +15,10 @@ pub var kitchen = opening_scene(0)
 pub var hand = Hand(:supply(:cheese), Point(420.0, 330.0))
 pub var is_paused = false
 pub var caption = "The saucepan leaks. Try some cheese on one of its holes."
+pub var lunch: Lunch? = none
+
+// The verdict on each pan that was tasted at the last lunch, by the pan's position.
+pub var verdicts = Map<Int, Verdict>()
 
 pub live held = @hand.item
 pub live has_spare_pan = @kitchen.spare_pan() is not none
@@ -28,6 +34,7 @@ pub fn advance(ticks: Int) -> List<Report> {
   for _ in 0..ticks {
     @hand.advance(edit @kitchen)
     @kitchen.advance()
+    advance_lunch()
   }
 
   reports = @kitchen.take_reports()
@@ -36,6 +43,21 @@ pub fn advance(ticks: Int) -> List<Report> {
   }
 
   reports
+}
+
+fn advance_lunch() {
+  var meal = @lunch else return
+  meal.advance(@kitchen.pans)
+  if meal.verdict is some(verdict) { @verdicts[meal.pan] = verdict }
+  @lunch = if meal.is_over() { none } else { meal }
+}
+
+// Ringing again doesn't hurry a spoon that's already on its way.
+pub fn ring_for_lunch() {
+  @is_paused = false
+  if @lunch is some(meal) and meal.verdict is none { return }
+  @lunch = Lunch()
+  @verdicts = Map()
 }
 
 pub fn pick_up(item: Item) { @hand = Hand(item, @hand.at) }

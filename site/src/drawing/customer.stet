@@ -1,8 +1,17 @@
 // The customer, who waits on a very tall chair with his napkin already on.
+import ../rules/lunch { Lunch }
+import ../rules/pan { Pan }
 import ../rules/point { Point }
+import ../rules/spoon { flavors }
+import ../rules/verdict { Mood }
+import ../rules/vessel { Vessel }
+import ./drops
 import ./ink { Pen, Shape }
+import ./soup { soup_color }
 
 const seat = Point { x: 806.0, y: 470.0 }
+const fist = Point { x: 752.0, y: 409.0 }
+const lips = Point { x: 760.0, y: 352.0 }
 
 const skin = "#f4cdb2"
 const coat = "#6c4660"
@@ -40,12 +49,54 @@ const head: List<Shape> = [
   Shape("M-44 -172 Q-4 -164 36 -172 Q34 -162 -4 -162 Q-42 -162 -44 -172 Z", fill: "#3f3a40"),
 ]
 
-pub fn draw_customer(pen: Pen) {
+// His eyebrows and his mouth.
+table expression(mood: Mood) -> Str {
+  :waiting  => "M-32 -158 h7 M-27 -123 h16"
+  :pleased  => "M-32 -157 q3 -4 7 -1 M-29 -126 q11 11 22 -3 l3 1"
+  :doubtful => "M-33 -159 l9 4 M-28 -121 q4 -5 8 -2 q4 3 10 -4"
+  :appalled => "M-33 -156 l8 -4 M-27 -117 q0 -12 8 -12 q8 0 8 12 Z"
+}
+
+pub fn draw_customer(pen: Pen, mood: Mood) {
   ink.placed(pen, seat, 0.0, () => {
     ink.sketch(pen, chair, width: 1.5)
     ink.sketch(pen, body, width: 1.8)
     ink.sketch(pen, head, width: 1.6)
     for x in [-28.0, -8.0] { ink.dot(pen, Point(x, -151.0), 2.3, ink.ink) }
-    ink.sketch(pen, [Shape("M-27 -123 h16")])
+    ink.sketch(pen, [Shape(expression(mood))])
   })
 }
+
+// His spoon is telescopic, so he never has to leave his chair.
+pub fn draw_spoon(pen: Pen, lunch: Lunch, pans: [Pan]) {
+  vessel = pans[lunch.pan].vessel
+  bowl = bowl_of_spoon(lunch.journey(), vessel)
+  wrist = bowl_of_spoon(lunch.journey(), vessel, dips: false)
+  elbow = Point(fist.x + (wrist.x - fist.x) * 0.3, wrist.y)
+  ink.rod(pen, [fist + Point(0.0, 18.0), fist, elbow, wrist, bowl], ink.tin, 2.5)
+  ink.trace_oval(pen, bowl, 15.0, 9.0, angle: max(1.0 - lunch.journey() * 3.0, 0.0) * 1.5)
+  ink.fill_and_outline(pen, "#dfe3e4")
+  if lunch.spoon.total() > 0 {
+    ink.trace_oval(pen, bowl - Point(0.0, 1.0), 11.0, 5.5)
+    ink.fill(pen, soup_color(lunch.spoon).css())
+  }
+
+  for index, stuff in flavors(lunch.spoon).filter(stuff => not stuff.is_liquid()) {
+    drops.draw_morsel(pen, stuff, bowl + Point(F64(index % 3) * 6.0 - 5.0, -5.0), F64(index) + 0.6)
+  }
+
+  ink.trace_oval(pen, fist, 9.0, 9.0)
+  ink.fill_and_outline(pen, skin)
+}
+
+// It goes to just above the pan and dips to the bottom, and then comes back the same way.
+fn bowl_of_spoon(journey: F64, vessel: Vessel, dips: Bool = true) -> Point {
+  home = if journey < 1.0 { fist + Point(-3.0, -42.0) } else { lips }
+  above = vessel.at - Point(0.0, 30.0)
+  out = 1.0 - (journey - 1.0).abs()
+  if out < 0.65 { return between(home, above, out / 0.65) }
+  if not dips { return above }
+  between(above, Point(vessel.at.x, vessel.floor() - 16.0), (out - 0.65) / 0.35)
+}
+
+fn between(from: Point, to: Point, share: F64) -> Point { from + (to - from) * share }

@@ -2,6 +2,7 @@
 import browser
 import ../rules/hand { Hand }
 import ../rules/kitchen { Kitchen }
+import ../rules/lunch { Lunch }
 import ../rules/point { Point, sheet_size }
 import ./customer
 import ./drops
@@ -18,13 +19,13 @@ const beam: List<Shape> = [
   Shape("M60 23 q90 4 190 0 M330 28 q60 -5 150 -2 M590 22 q90 5 220 3 M536 24 a7 3 0 1 0 0.1 -1"),
 ]
 
-pub fn draw(pen: Pen, kitchen: Kitchen, gaze: Point) {
+pub fn draw(pen: Pen, kitchen: Kitchen, lunch: Lunch, gaze: Point) {
   seconds = F64(kitchen.room.tick) / 60.0
   clear(pen)
   for pan in kitchen.pans { pans.draw_chain(pen, pan.vessel) }
   ink.sketch(pen, beam, width: 1.4)
   tinker.draw_tinker(pen, kitchen.fire.at, gaze)
-  customer.draw_customer(pen)
+  customer.draw_customer(pen, lunch.verdict?.mood else :waiting)
   flames.draw_fire(pen, kitchen.fire, seconds)
   for pan in kitchen.pans {
     pans.draw_pan(pen, pan, seconds)
@@ -32,6 +33,7 @@ pub fn draw(pen: Pen, kitchen: Kitchen, gaze: Point) {
     for spot in pan.spots { patches.draw_patch(pen, spot, color, seconds) }
   }
 
+  customer.draw_spoon(pen, lunch, kitchen.pans)
   for drop in kitchen.room.falling { drops.draw_falling(pen, drop) }
 }
 

@@ -1,0 +1,59 @@
+import test_tabs { css, wait }
+import ./helpers { hold_with, open_workshop, tap_with }
+
+with test_tabs
+
+test "the customer finds the one rivet that was dropped in his soup" {
+  set_time_limit(2m)
+  tab = open_workshop()
+  tap_with(tab, "Rivet", 420.0, 315.0)
+  tap_with(tab, "Punch", 420.0, 315.0)
+
+  // This one is in the tin and not in the soup, so he shouldn't taste it.
+  tap_with(tab, "Dough", 580.0, 315.0)
+  tab.click("Ring for lunch")
+  wait(2s)
+
+  // Of 1,300 drops, about 410 are leek, 280 beet, 300 saffron, 200 spinach and 110 water.
+  expect tab.texts(css(".speech > *")) == [
+    "From the saucepan",
+    "“Leek. Much beet and saffron. Some spinach, water and rivet.”",
+    "I shall chew carefully.",
+  ]
+  expect tab.texts(css("blockquote small"))
+    == ["In the spoon: 7 leek, 5 beet, 5 saffron, 3 spinach, 2 water, 1 rivet"]
+}
+
+test "he goes on to each pan that has soup in it, and the notebook keeps what he said" {
+  set_time_limit(2m)
+  tab = open_workshop()
+  tap_with(tab, "Cheese", 420.0, 315.0)
+  tap_with(tab, "Cheese", 615.0, 240.0)
+  wait(3s)
+
+  // The milk pan goes under the other hole in the floor, and the skillet stays empty below it,
+  // provided that the drips which were already falling have had time to land.
+  tab.click("Hang a pan")
+  hold_with(tab, "Cabbage", 640.0, 460.0, 3s)
+  tab.click("Hang a pan")
+  tab.click("Ring for lunch")
+  wait(8s)
+  expect tab.texts(css(".speech small")) == ["From the milk pan"]
+  wait(10s)
+  expect tab.count(css(".speech")) == 0
+  expect tab.texts(css("blockquote i")).map(words => Text(words.cut('.').0))
+    == ["“Leek", "“Blue cabbage"]
+}
+
+test "the bell ends a pause, and ringing twice doesn't send the spoon back" {
+  set_time_limit(2m)
+  tab = open_workshop()
+  tab.click("Pause")
+  for _ in 0..2 {
+    expect tab.count(css(".speech")) == 0
+    tab.click("Ring for lunch")
+    wait(1s)
+  }
+
+  expect tab.count(css(".speech")) == 1
+}
