@@ -25,3 +25,7 @@ button:not(.primary):hover {
   min-height: 2.8rem;
   font-size: 1.15rem;
 }
+
+.keep {
+  grid-column: 1 / -1;
+}

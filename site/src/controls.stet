@@ -1,11 +1,27 @@
 // The buttons for everything that isn't done by hand.
 import icons { Icon }
+import widgets/dialog
 import ./bell
+import ./keepsake { Keepsake }
 import ./workshop
 
 fn ring() {
   bell.ring()
   workshop.ring_for_lunch()
+}
+
+fn ask_for_fresh_paper() {
+  detail = "The painting on this one will be lost, unless you've kept it."
+  if await dialog.confirm("Start a fresh sheet?", detail: detail, accept: "Change the paper") {
+    workshop.lay_fresh_paper()
+  }
+}
+
+fn ask_for_next_job() {
+  detail = "These pans will go, and so will the painting, unless you've kept it."
+  if await dialog.confirm("Start on another saucepan?", detail: detail, accept: "Bring it in") {
+    workshop.take_next_job()
+  }
 }
 
 pub view Controls() {
@@ -23,5 +39,12 @@ pub view Controls() {
         <Icon name={icons.pause}/>"Pause"
       }
     </button>
+    <button class="keep" on.click={workshop.admire(true)}>
+      <Icon name={icons.image_down}/>"Keep the painting"
+    </button>
+    <button on.click={await ask_for_fresh_paper()}>"Fresh paper"</button>
+    <button on.click={await ask_for_next_job()}>"Next saucepan"</button>
   </div>
+  if workshop.is_admiring { <Keepsake/> }
+  <dialog.ConfirmDialog/>
 }

@@ -28,7 +28,7 @@ fn run(pen: Pen, take easel: Easel) {
     now = await Window.next_frame()
 
     // A hidden tab gets no frames, and the soup waits for it.
-    elapsed = if workshop.is_paused { 0.0 } else { min(now - last_frame, 250.0) }
+    elapsed = if workshop.is_still { 0.0 } else { min(now - last_frame, 250.0) }
     last_frame = now
     for report in workshop.advance(kitchen_clock.beats(elapsed)) {
       if report.what is :stained(stuff) { easel.stain(stuff, report.at) }
@@ -37,6 +37,8 @@ fn run(pen: Pen, take easel: Easel) {
 
     // On a slow machine the paint just dries more slowly.
     if paint_clock.beats(elapsed) > 0 { easel.advance() }
+    easel.show()
+    scene.clear(pen)
     scene.draw(pen, workshop.kitchen, workshop.lunch else Lunch(), workshop.hand.at)
     wisps.draw(pen, workshop.kitchen.room.tick)
     if gestures.shows_hand { scene.draw_hand(pen, workshop.hand, workshop.kitchen) }
@@ -45,6 +47,8 @@ fn run(pen: Pen, take easel: Easel) {
 
 pub view Sheet() {
   task animate {
+    restart on workshop.sheet_number
+
     await next_draw()
     wash_pen = document.element("canvas#wash").get_context("2d") else return
     grain_pen = document.element("canvas#grain").get_context("2d") else return

@@ -6,25 +6,34 @@ import ./rules/kitchen { Kitchen }
 import ./rules/lunch { Lunch }
 import ./rules/point { Point }
 import ./rules/room { Report }
+import ./rules/tally { Tally }
 import ./rules/verdict { Verdict }
 
 // The pan has already been leaking for a while when the tinker gets to it.
 const head_start_ticks = 12 * 60
 
+var job_number = 0
+
 pub var kitchen = opening_scene(0)
 pub var hand = Hand(:supply(:cheese), Point(420.0, 330.0))
 pub var is_paused = false
+pub var is_admiring = false
 pub var caption = "The saucepan leaks. Try some cheese on one of its holes."
 pub var lunch: Lunch? = none
 
 // The verdict on each pan that was tasted at the last lunch, by the pan's position.
 pub var verdicts = Map<Int, Verdict>()
 
+// The ledger counts what's on every sheet so far, and `painted` only what's on this one.
+pub var sheet_number = 0
+pub var painted = Tally()
+
+pub live is_still = @is_paused or @is_admiring
 pub live held = @hand.item
 pub live has_spare_pan = @kitchen.spare_pan() is not none
 
-fn opening_scene(job_number: Int) -> Kitchen {
-  var fresh = Kitchen(jobs[job_number % jobs.size])
+fn opening_scene(number: Int) -> Kitchen {
+  var fresh = Kitchen(jobs[number % jobs.size])
   for _ in 0..head_start_ticks { fresh.advance() }
   fresh
 }
@@ -39,6 +48,7 @@ pub fn advance(ticks: Int) -> List<Report> {
 
   reports = @kitchen.take_reports()
   for report in reports {
+    if report.what is :stained(stuff) { @painted.add(stuff, 1) }
     if remark_on(report.what) is some(remark) { @caption = remark }
   }
 
@@ -83,3 +93,20 @@ pub fn hang_pan() {
 }
 
 pub fn toggle_pause() { @is_paused = not @is_paused }
+pub fn admire(is_looking: Bool) { @is_admiring = is_looking }
+
+pub fn lay_fresh_paper() {
+  @sheet_number += 1
+  @painted = Tally()
+}
+
+pub fn take_next_job() {
+  @job_number += 1
+  @kitchen = opening_scene(@job_number)
+  @lunch = none
+  @verdicts = Map()
+  @is_paused = false
+  @caption = "He has brought another saucepan. It also has soup in it."
+  let_go()
+  lay_fresh_paper()
+}

@@ -11,16 +11,14 @@ import ./ink { Pen }
 
 const grain_tile = 256
 
-pub type Easel { wash: Wash, wash_pen: Pen, grain_pen: Pen }
+pub type Easel { wash: Wash, wash_pen: Pen, grain_pen: Pen, has_changed: Bool = true }
 
 pub fn Easel.new(wash_pen: Pen, grain_pen: Pen) -> Easel {
-  easel = Easel { wash: blank_sheet(), wash_pen, grain_pen }
-  easel.show()
   grain_pen.reset()
   scale = F64(grain_pen.canvas.width) / sheet_size
   grain_pen.scale(scale, scale)
   lay_grain(grain_pen)
-  easel
+  Easel { wash: blank_sheet(), wash_pen, grain_pen }
 }
 
 fn lay_grain(pen: Pen) {
@@ -39,6 +37,7 @@ fn lay_grain(pen: Pen) {
 
 // Soup blooms, sticky things make a tight stain, and hard things just lie there.
 pub fn Easel.stain(edit self, stuff: Stuff, at: Point) {
+  @has_changed = true
   if stuff.is_liquid() {
     @wash.splash(at, 17.0, 1.35, pigment_of(stuff) * 0.8)
   } else if stuff is :solder | :rivet | :barley {
@@ -51,9 +50,11 @@ pub fn Easel.stain(edit self, stuff: Stuff, at: Point) {
 pub fn Easel.advance(edit self) {
   if @wash.is_dry() { return }
   @wash.advance()
-  @show()
+  @has_changed = true
 }
 
-fn Easel.show(self) {
+pub fn Easel.show(edit self) {
+  if not @has_changed { return }
+  @has_changed = false
   @wash_pen.put_image_data(ImageData(Uint8ClampedArray(@wash.picture()), cells_across), 0, 0)
 }

@@ -21,7 +21,8 @@ const beam: List<Shape> = [
 
 pub fn draw(pen: Pen, kitchen: Kitchen, lunch: Lunch, gaze: Point) {
   seconds = F64(kitchen.room.tick) / 60.0
-  clear(pen)
+  pen.line_cap = :round
+  pen.line_join = :round
   for pan in kitchen.pans { pans.draw_chain(pen, pan.vessel) }
   ink.sketch(pen, beam, width: 1.4)
   tinker.draw_tinker(pen, kitchen.fire.at, gaze)
@@ -51,7 +52,7 @@ pub fn draw_hand(pen: Pen, hand: Hand, kitchen: Kitchen) {
 }
 
 // Also fits the canvas to its place on the screen, so that lines are sharp.
-fn clear(pen: Pen) {
+pub fn clear(pen: Pen) {
   canvas = pen.canvas
   pixels = (F64(canvas.client_width) * window.device_pixel_ratio).to_int_clamped(1, 1800)
   if canvas.width != pixels or canvas.height != pixels {
@@ -62,6 +63,4 @@ fn clear(pen: Pen) {
   scale = F64(pixels) / sheet_size
   pen.set_transform(scale, 0, 0, scale, 0, 0)
   pen.clear_rect(0, 0, sheet_size, sheet_size)
-  pen.line_cap = :round
-  pen.line_join = :round
 }

@@ -65,6 +65,7 @@ export fn Wash.splash(edit self, at: Point, radius: F64, depth: F64, pigment: Co
       water = depth * (1.0 - out * out)
       if water > 0.0 and not is_taped(x, y) {
         @moisten(y * cells_across + x, water, pigment * water)
+        @shade(y * cells_across + x)
       }
     }
   }

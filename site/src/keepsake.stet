@@ -1,0 +1,64 @@
+// The dialog in which a painting is looked over and downloaded.
+import browser
+import widgets/dialog
+import ./drawing/print
+import ./drawing/scene
+import ./notes { chief_ingredients }
+import ./rules/lunch { Lunch }
+import ./workshop
+
+live title = if workshop.painted.total() == 0 {
+  "Nothing escaped"
+} else {
+  "Study in {chief_ingredients(workshop.painted)}"
+}
+
+live subtitle = "Soup on paper, {workshop.painted.total().with_noun("drop", "drops")}"
+
+fn paint(canvas: HTMLCanvasElement, shows_workshop: Bool) {
+  pen = canvas.get_context("2d") else return
+  layers = [document.element("canvas#wash"), document.element("canvas#grain")]
+  print.draw(pen, layers, @title, @subtitle, () => {
+    if shows_workshop {
+      scene.draw(pen, workshop.kitchen, workshop.lunch else Lunch(), workshop.hand.at)
+    }
+  })
+}
+
+pub view Keepsake() {
+  var shows_workshop = false
+  var has_failed = false
+
+  task repaint {
+    restart on @shows_workshop, @subtitle
+
+    await next_draw()
+    paint(document.element("canvas#print"), @shows_workshop)
+  }
+
+  fn download() {
+    picture = await document.element("canvas#print").blob("image/png")
+    @has_failed = picture is none
+    if picture is some(blob) {
+      Files.download(File([blob], "{@title}.png", type: "image/png"))
+    }
+  }
+
+  <dialog.Dialog class="keepsake" aria-label="Your painting" on.close={workshop.admire(false)}>
+    <canvas
+      id="print"
+      width={print.width}
+      height={print.height}
+      role="img"
+      aria-label="{@title}. {@subtitle}."
+    ></canvas>
+    if @has_failed {
+      <p role="alert">"This browser couldn't make the picture into a file."</p>
+    }
+    <div class="row">
+      <label><input type="checkbox" checked={edit @shows_workshop}/>"With the tinker in"</label>
+      <button class="end" on.click={workshop.admire(false)}>"Back to work"</button>
+      <button class="primary" autofocus on.click={await download()}>"Download"</button>
+    </div>
+  </dialog.Dialog>
+}
