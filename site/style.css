@@ -33,10 +33,11 @@ h2 {
   display: grid;
   grid-template:
     "title sheet notes" auto
-    "shelves sheet notes" 1fr
+    "shelves sheet notes" minmax(min-content, calc(var(--sheet) - 150px))
     / 256px var(--sheet) 256px;
   gap: 12px 20px;
-  justify-content: center;
+  place-content: center;
+  min-height: 100dvh;
   padding: 16px;
   color: var(--ink);
   background: none;
@@ -79,7 +80,7 @@ h1 span {
     --sheet: min(100dvh - 32px, 100vw - 324px);
     grid-template:
       "title sheet" auto
-      "shelves sheet" 1fr
+      "shelves sheet" auto
       "notes notes" auto
       / 256px var(--sheet);
   }
@@ -102,5 +103,24 @@ h1 span {
   h1 span {
     display: inline;
     font-size: 0.8em;
+  }
+}
+
+/* On a phone the sheet stays in view, while the shelves and the notes scroll beneath it. */
+@media (max-aspect-ratio: 3/5) and (max-width: 500px) {
+  html {
+    scroll-padding-top: 100vw;
+  }
+
+  .workshop {
+    display: flex;
+    flex-direction: column;
+  }
+
+  .workshop > div.sheet {
+    position: sticky;
+    top: 0;
+    z-index: 1;
+    width: 100%;
   }
 }

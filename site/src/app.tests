@@ -55,3 +55,14 @@ test "the caption tells the story of a hole" {
     expect becomes_true(20s, () => tab.texts(css(".caption")) == [caption])
   }
 }
+
+test "the page fits a phone, a tablet and a small laptop" {
+  set_time_limit(2m)
+  tab = open_workshop()
+  for (width, height) in [(360, 740), (740, 360), (820, 1180), (1024, 700), (1366, 660)] {
+    tab.resize(width, height)
+    sheet = tab.bounding_box(css("#scene"))
+    expect not tab.overflows_horizontally(css("html"))
+    expect sheet.width >= 320.0 and sheet.height == sheet.width and sheet.height <= F64(height)
+  }
+}

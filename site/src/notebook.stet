@@ -35,10 +35,10 @@ view PanReport(note: PanNote, verdict: Verdict?) {
       "{note.name}: " <em class.sealed={not note.holes.any(hole => hole.is_open)}>{note.state}</em>
     </h3>
     <p>{note.contents}</p>
+    for hole in note.holes { <HoleReport hole={hole}/> }
     if verdict is some(said) {
       <blockquote><i>"“{said.words}”"</i><small>"In the spoon: {said.evidence}"</small></blockquote>
     }
-    for hole in note.holes { <HoleReport hole={hole}/> }
   </section>
 }
 

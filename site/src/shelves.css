@@ -67,8 +67,8 @@ button[aria-pressed="true"] span {
     gap: 8px;
   }
 
-  .shelf {
-    grid-template-columns: repeat(auto-fit, minmax(56px, 1fr));
+  section + section .shelf {
+    grid-template-columns: repeat(6, minmax(0, 1fr));
   }
 
   button {

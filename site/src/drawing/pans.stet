@@ -22,8 +22,14 @@ const beam_bottom = 34.0
 
 fn hook_of(vessel: Vessel) -> Point { vessel.at - Point(0.0, 22.0 + vessel.width() * 0.15) }
 
+// The saucepan has a chain, and the others make do with string.
 pub fn draw_chain(pen: Pen, vessel: Vessel) {
   hook = hook_of(vessel)
+  if vessel.model != :saucepan {
+    ink.trace_line(pen, [hook, Point(hook.x, beam_bottom)])
+    return ink.stroke(pen, "#b39b76", 1.2)
+  }
+
   for link in 0..((hook.y - beam_bottom) / 10.0).to_int_clamped(0, 100) + 1 {
     ink.trace_oval(
       pen,

@@ -6,7 +6,7 @@ import ./vessel { Model, Vessel }
 
 pub fn crowds_fire(vessel: Vessel, fire: Point) -> Bool {
   (vessel.at.x - fire.x).abs() < vessel.width() / 2.0 + basket_half_width
-    and vessel.at.y - 70.0 < fire.y < vessel.floor() + 30.0
+    and vessel.at.y - 80.0 < fire.y < vessel.floor() + 30.0
 }
 
 // There's only one pan of each model, so a pan that's being moved isn't in its own way.

@@ -6,6 +6,7 @@ pub const spot_width = 20.0
 
 const highest_rim = 120.0
 const gap_between_pans = 30.0
+const headroom = 58.0
 
 pub table Model | noun: Str       | across: Size | down: Size | capacity: Size {
   saucepan      | "saucepan"      | 16           | 8          | 1800
@@ -32,8 +33,8 @@ pub fn Vessel.contains(self, point: Point) -> Bool {
 
 pub fn Vessel.crowds(self, other: Vessel) -> Bool {
   (@at.x - other.at.x).abs() < (@width() + other.width()) / 2.0 + gap_between_pans
-    and @at.y < other.floor() + gap_between_pans
-    and other.at.y < @floor() + gap_between_pans
+    and @at.y < other.floor() + headroom
+    and other.at.y < @floor() + headroom
 }
 
 // The same vessel, hung as near to a point as the edges of the sheet allow.
