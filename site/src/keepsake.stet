@@ -3,6 +3,7 @@ import browser
 import widgets/dialog
 import ./drawing/print
 import ./drawing/scene
+import ./easel
 import ./notes { chief_ingredients }
 import ./rules/lunch { Lunch }
 import ./workshop
@@ -30,7 +31,7 @@ pub view Keepsake() {
   var has_failed = false
 
   task repaint {
-    restart on @shows_workshop, @subtitle
+    restart on @shows_workshop, easel.pictures_shown
 
     await next_draw()
     paint(document.element("canvas#print"), @shows_workshop)

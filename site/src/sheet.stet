@@ -1,9 +1,9 @@
 // The sheet of paper in the middle of the page, and the loop that keeps it moving.
 import browser
-import ./drawing/easel { Easel }
 import ./drawing/ink { Pen }
 import ./drawing/scene
 import ./drawing/wisps { Wisps }
+import ./easel
 import ./gestures
 import ./painting/wash { cells_across }
 import ./rules/lunch { Lunch }
@@ -19,7 +19,8 @@ fn Metronome.beats(edit self, elapsed: F64) -> Int {
   beats.to_int_clamped()
 }
 
-fn run(pen: Pen, take easel: Easel) {
+fn run(pen: Pen, grain_pen: Pen) {
+  easel.lay_sheet(grain_pen)
   var kitchen_clock = Metronome { period: 1000.0 / 60.0 }
   var paint_clock = Metronome { period: 1000.0 / 30.0 }
   var wisps = Wisps()
@@ -31,13 +32,11 @@ fn run(pen: Pen, take easel: Easel) {
     elapsed = if workshop.is_still { 0.0 } else { min(now - last_frame, 250.0) }
     last_frame = now
     for report in workshop.advance(kitchen_clock.beats(elapsed)) {
-      if report.what is :stained(stuff) { easel.stain(stuff, report.at) }
+      if report.what is :stained(stuff) { easel.stain(grain_pen, stuff, report.at) }
       wisps.notice(report, workshop.kitchen.room.tick)
     }
 
-    // On a slow machine the paint just dries more slowly.
-    if paint_clock.beats(elapsed) > 0 { easel.advance() }
-    easel.show()
+    if paint_clock.beats(elapsed) > 0 { easel.let_time_pass() }
     scene.clear(pen)
     scene.draw(pen, workshop.kitchen, workshop.lunch else Lunch(), workshop.hand.at)
     wisps.draw(pen, workshop.kitchen.room.tick)
@@ -45,15 +44,23 @@ fn run(pen: Pen, take easel: Easel) {
   }
 }
 
+fn pen_of(canvas: HTMLCanvasElement) -> Pen {
+  canvas.get_context("2d") else panic("these canvases are only ever drawn on in 2D")
+}
+
 pub view Sheet() {
   task animate {
     restart on workshop.sheet_number
 
     await next_draw()
-    wash_pen = document.element("canvas#wash").get_context("2d") else return
-    grain_pen = document.element("canvas#grain").get_context("2d") else return
-    pen = document.element("canvas#scene").get_context("2d") else return
-    await run(pen, Easel(wash_pen, grain_pen))
+    await run(pen_of(document.element("canvas#scene")), pen_of(document.element("canvas#grain")))
+  }
+
+  task paint {
+    restart on workshop.sheet_number
+
+    await next_draw()
+    await easel.paint(pen_of(document.element("canvas#wash")))
   }
 
   <div class="sheet">
