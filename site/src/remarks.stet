@@ -14,6 +14,7 @@ pub fn remark_on(what: Happening) -> Text? {
     :has_set(:egg) => "The egg has set."
     :has_set(:dough) => "The dough has baked. It is now a bun."
     :has_set(_) => none
+    :ran_off => "The egg ran off before the heat could set it."
     :ignited => "The sugar has caught fire."
     :failed(material, cause) => "The {material.name} {failing(material, cause)}."
   }

@@ -51,7 +51,7 @@ fn is_bound_for(motion: Motion, pan: Pan) -> Bool {
   is_in_line and motion.at.y <= pan.vessel.at.y
 }
 
-// The draught only takes a drop that has neither a pan nor the fire under it.
+// The breeze only takes a drop that has neither a pan nor the fire under it.
 fn moved(take motion: Motion, is_sheltered: Bool) -> Motion {
   if motion.skitter > 0 {
     motion.skitter -= 1

@@ -60,8 +60,8 @@ pub fn Kitchen.ledger(self) -> Ledger {
 // What has happened since this was last asked.
 pub fn Kitchen.take_reports(edit self) -> List<Report> { replace(edit @room.reports, []) }
 
-// Lets a sixtieth of a second pass.
-pub fn Kitchen.advance(edit self) {
+// Lets a sixtieth of a second pass. It can reach no clock and no source of chance.
+pub fn Kitchen.advance(edit self) uses nothing {
   @room.tick += 1
   @fire.recover()
   for index in 0..@pans.size {

@@ -99,3 +99,27 @@ test "neither a pan nor the fire can be moved into a pan" {
   kitchen.move_fire(Point(450.0, 200.0))
   expect kitchen == before
 }
+
+test "nothing hovers between two leaks" (stuff: Stuff, across: Step, down: Step) {
+  var kitchen = leaking_at([5, over_fire, 15, 22, 27])
+  kitchen.pour(stuff, Point(270.0 + F64(across) * 4.0, 60.0 + F64(down) * 3.0))
+
+  // This stops when it first lands, since a drop that becomes a patch may melt and fall again.
+  while kitchen.room.falling.any(drop => not drop.stuff.is_liquid()) {
+    expect kitchen.room.tick < 8 * 60
+    kitchen.advance()
+  }
+}
+
+test "a dab of water saves burning sugar" {
+  var kitchen = leaking_at([over_fire])
+  kitchen.run(2)
+  for _ in 0..4 { kitchen.dab(:sugar, under_the_hole) }
+  for _ in 0..40 {
+    if not kitchen.has_seen(:ignited) { kitchen.run(1) }
+  }
+
+  for _ in 0..4 { kitchen.dab(:water, under_the_hole) }
+  kitchen.run(6)
+  expect kitchen.has_seen(:ignited) and kitchen.pans[0].open_holes() == 0
+}

@@ -28,6 +28,7 @@ pub type Happening =
   | refused(Material, Refusal)
   | has_set(Material)
   | ignited
+  | ran_off
   | failed(Material, Cause)
 
 // Something for the page to paint or remark on.

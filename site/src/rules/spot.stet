@@ -90,7 +90,14 @@ pub fn Spot.stick(edit self, material: Material, is_outside: Bool, edit soup: Ta
         + if result is none { sort.among(material.stuff, 1) } else { 0 }
   }
 
-  if refusal(material, @conditions()) is some(reason) { return reason }
+  // Solder never takes on wet tin, and that includes the side that's under the soup.
+  claim if material == :solder and result is none {
+    (old self).conditions().wetness <= 20 and (is_outside or old @weight == 0)
+  }
+
+  var tin = @conditions()
+  if not is_outside and @weight > 0 { tin.wetness = 100 }
+  if refusal(material, tin) is some(reason) { return reason }
   if @patch is some(patch) {
     if patch.material == material {
       if patch.drops == largest_patch { return :crowded }
@@ -135,9 +142,8 @@ pub fn Spot.wear(edit self, edit soup: Tally, edit room: Room) {
   if patch.failure() is some(cause) {
     @give_way(cause, edit soup, edit room)
   } else if patch.is_dripping() and patch.drops == 1 {
-    // The last of an egg has run off, for want of heat.
     @patch = none
-    room.report(:refused(patch.material, :too_cold), @face())
+    room.report(:ran_off, @face())
     room.let_fall(@crumb(patch.material.stuff, room.tick))
   } else if patch.is_dripping() {
     @patch = Patch { ..patch, drops: patch.drops - 1 }
@@ -186,7 +192,7 @@ pub fn Spot.leak(edit self, soup_heat: F64, edit soup: Tally, edit room: Room) {
   room.let_fall(Drop { stuff, heat: soup_heat, motion: @spurt(spell, room.tick) })
 }
 
-// For a spell of some seconds, a hole lets out one ingredient and the draught takes it to one part
+// For a spell of some seconds, a hole lets out one ingredient and the breeze takes it to one part
 // of the sheet. That's what makes blooms of a clear color, where a well-mixed soup would make mud.
 fn Spot.spurt(self, spell: Int, tick: Int) -> Motion {
   speed = F64(@weight).sqrt() * F64(@opening()) / 400.0

@@ -61,3 +61,16 @@ test "egg runs right off cold tin" {
   expect trial.spot.patch is none
   expect trial.room.falling.count(drop => drop.stuff == :egg) == 4
 }
+
+test "solder that sinks to a hole doesn't take, though the outside is hot and dry" {
+  var trial = bench()
+  expect trial.spot.stick(:solder, false, edit trial.soup) == some(:too_wet)
+  expect trial.spot.stick(:barley, false, edit trial.soup) is none
+}
+
+test "a smear of egg that runs off hot tin doesn't blame the cold" {
+  var trial = bench(heat: 150.0)
+  expect trial.dab(:egg) is none
+  trial.run(2)
+  expect trial.room.reports.map(report => report.what) == [:ran_off]
+}
