@@ -39,11 +39,14 @@ test "rag, blowlamp and solder mend the saucepan with the soup in" {
 
   wait(4s)
   expect tab.texts(css(".pan h3")) == ["Saucepan: mended, with the soup in"]
+  expect tab.texts(css(".caption")) == ["Mended, with the soup in. The tinker is overjoyed."]
   expect tab.texts(css(".hole span"))
     == ["Left wall", "Mid floor", "Right floor", "Right wall"].map(
       place => "{place}: solder, holding"
     )
   expect figures(tab)[3] == 0
+  wait(5s)
+  expect tab.count(css(".caption:empty")) == 1
 }
 
 test "a pan that's hung underneath collects a soup of its own, and can be holed in turn" {

@@ -35,6 +35,10 @@ canvas {
   pointer-events: none;
 }
 
+.caption:empty {
+  padding: 0;
+}
+
 .speech {
   position: absolute;
   right: 2%;
@@ -49,6 +53,10 @@ canvas {
   font-size: clamp(0.7rem, 2.1cqw, 1.2rem);
   line-height: 1.15;
   pointer-events: none;
+}
+
+.speech.lengthy {
+  width: max(48%, 19rem);
 }
 
 .speech::after {

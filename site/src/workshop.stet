@@ -12,13 +12,16 @@ import ./rules/verdict { Verdict }
 // The pan has already been leaking for a while when the tinker gets to it.
 const head_start_ticks = 12 * 60
 
+const invitation = "The saucepan leaks. Try some cheese on one of its holes."
+
 var job_number = 0
+var was_mended = false
 
 pub var kitchen = opening_scene(0)
 pub var hand = Hand(:supply(:cheese), Point(420.0, 330.0))
 pub var is_paused = false
 pub var is_admiring = false
-pub var caption = "The saucepan leaks. Try some cheese on one of its holes."
+pub var caption: Text = invitation
 pub var lunch: Lunch? = none
 
 // The verdict on each pan that was tasted at the last lunch, by the pan's position.
@@ -49,10 +52,26 @@ pub fn advance(ticks: Int) -> List<Report> {
   reports = @kitchen.take_reports()
   for report in reports {
     if report.what is :stained(stuff) { @painted.add(stuff, 1) }
-    if remark_on(report.what) is some(remark) { @caption = remark }
+    if remark_on(report.what) is some(remark) { say(remark) }
   }
 
+  notice_mending()
   reports
+}
+
+fn notice_mending() {
+  is_mended = @kitchen.pans[0].open_holes() == 0 and @kitchen.pans[0].soup.liquid() > 0
+  if is_mended and not @was_mended { say("Mended, with the soup in. The tinker is overjoyed.") }
+  @was_mended = is_mended
+}
+
+// A caption goes after a while, since it covers a strip of the painting.
+action say(remark: Text) {
+  restart if running
+
+  @caption = remark
+  await sleep(8s)
+  @caption = ""
 }
 
 fn advance_lunch() {
@@ -72,7 +91,12 @@ pub fn ring_for_lunch() {
 
 pub fn pick_up(item: Item) { @hand = Hand(item, @hand.at) }
 pub fn move_hand(at: Point) { @hand.move_to(at, edit @kitchen) }
-pub fn press() { @hand.press_down(edit @kitchen) }
+
+pub fn press() {
+  if @caption == invitation { @caption = "" }
+  @hand.press_down(edit @kitchen)
+}
+
 pub fn lift() { @hand.lift(edit @kitchen) }
 pub fn let_go() { @hand.let_go() }
 
@@ -85,10 +109,10 @@ pub fn tap(at: Point) {
 
 pub fn hang_pan() {
   model = @kitchen.spare_pan() else return
-  @caption = if @kitchen.hang_pan() {
-    "The {model.noun} is hung. The tongs will move it."
+  if @kitchen.hang_pan() {
+    say("The {model.noun} is hung. The tongs will move it.")
   } else {
-    "There is no room for the {model.noun}."
+    say("There is no room for the {model.noun}.")
   }
 }
 
@@ -106,7 +130,7 @@ pub fn take_next_job() {
   @lunch = none
   @verdicts = Map()
   @is_paused = false
-  @caption = "He has brought another saucepan. It also has soup in it."
+  say("He has brought another saucepan. It also has soup in it.")
   let_go()
   lay_fresh_paper()
 }
