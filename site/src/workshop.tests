@@ -1,5 +1,5 @@
 import test_tabs { css, wait }
-import ./helpers { hold_with, open_workshop, tap_with }
+import ./helpers { color_on, hold_with, open_workshop, tap_with }
 
 with test_tabs
 
@@ -39,6 +39,8 @@ test "he goes on to each pan that has soup in it, and the notebook keeps what he
   tab.click("Ring for lunch")
   wait(8s)
   expect tab.texts(css(".speech small")) == ["From the milk pan"]
+  spoon = color_on(tab, "#scene", 760.0, 351.0)
+  expect spoon.b > spoon.r + 100
   wait(10s)
   expect tab.count(css(".speech")) == 0
   expect tab.texts(css("blockquote i")).map(words => Text(words.cut('.').0))
