@@ -77,7 +77,7 @@ h1 span {
 /* On a narrower screen the notes go below the sheet. */
 @media (max-width: 1100px) {
   .workshop {
-    --sheet: min(100dvh - 32px, 100vw - 324px);
+    --sheet: clamp(328px, 100dvh - 84px, 100vw - 324px);
     grid-template:
       "title sheet" auto
       "shelves sheet" auto

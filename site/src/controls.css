@@ -29,3 +29,13 @@ button:not(.primary):hover {
 .keep {
   grid-column: 1 / -1;
 }
+
+@media (min-width: 701px) and (max-width: 1100px) {
+  .controls {
+    display: flex;
+  }
+
+  button {
+    flex: auto;
+  }
+}

@@ -58,7 +58,7 @@ pub view Keepsake() {
     }
     <div class="row">
       <label><input type="checkbox" checked={edit @shows_workshop}/>"With the tinker in"</label>
-      <button class="end" on.click={workshop.admire(false)}>"Back to work"</button>
+      <button class="end" on.click={workshop.admire(false)}>"Close"</button>
       <button class="primary" autofocus on.click={await download()}>"Download"</button>
     </div>
   </dialog.Dialog>
