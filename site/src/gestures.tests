@@ -70,3 +70,16 @@ test "the tongs drag the fire" {
   expect color_on(tab, "#scene", 720.0, 179.0).a == 255
   expect color_on(tab, "#scene", 480.0, 440.0).a == 0
 }
+
+test "a pour that's held with Space ends when the focus leaves" {
+  set_time_limit(2m)
+  tab = open_workshop()
+  tab.focus(css("#scene"))
+  tab.key_down("space")
+  wait(1s)
+  tab.focus("Pause")
+  poured = tab.texts(css(".ledger h2"))
+  expect poured != ["All 1,460 drops"]
+  wait(1s)
+  expect tab.texts(css(".ledger h2")) == poured
+}

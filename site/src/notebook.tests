@@ -62,3 +62,14 @@ test "a pan that's hung underneath collects a soup of its own, and can be holed 
   for _ in 0..3 { tab.click("Hang a pan") }
   expect tab.count(css(".pan")) == 5 and tab.is_disabled("Hang a pan")
 }
+
+test "each hole's weight is the depth of the soup above it" {
+  set_time_limit(2m)
+  tab = open_workshop()
+  tab.click("Pause")
+
+  // 1,800 drops would be 160 deep, and the holes in the walls are 50 and 70 above the floor.
+  depth = (figures(tab)[0] * 160).ceil_div(1800)
+  readings = tab.texts(css(".hole small")).map(text => Text(text.cut(' ').1 else ""))
+  expect readings == [depth - 50, depth, depth, depth - 70].map(weight => "wet, weight {weight}")
+}

@@ -39,6 +39,7 @@ test "he goes on to each pan that has soup in it, and the notebook keeps what he
   tab.click("Ring for lunch")
   wait(8s)
   expect tab.texts(css(".speech small")) == ["From the milk pan"]
+  expect tab.texts(css(".speech span")) == ["Stone cold."]
   spoon = color_on(tab, "#scene", 760.0, 351.0)
   expect spoon.b > spoon.r + 100
   wait(10s)
