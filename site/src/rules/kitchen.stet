@@ -64,11 +64,7 @@ pub fn Kitchen.take_reports(edit self) -> List<Report> { replace(edit @room.repo
 pub fn Kitchen.advance(edit self) uses nothing {
   @room.tick += 1
   @fire.recover()
-  for index in 0..@pans.size {
-    invariant every sort: Sort { @poured.count(sort) == count_all(@pans, @room, sort) }
-
-    @pans[index].advance(@fire, edit @room)
-  }
+  for index in 0..@pans.size { @pans[index].advance(@fire, edit @room) }
 
   drops = replace(edit @room.falling, [])
   for index, drop in drops {

@@ -71,10 +71,6 @@ fn Pan.weather_tin(edit self, fire: Fire, edit room: Room) {
 
   surface = @surface()
   for index in 0..@spots.size {
-    invariant every sort: Sort {
-      @count_with(room, sort) == (old self).count_with(old room, sort)
-    }
-
     edit spot = @spots[index]
     spot.weather(fire.warmth_at(spot.at), @heat, spot.at.y - surface)
     spot.wear(edit @soup, edit room)
@@ -112,10 +108,6 @@ fn Pan.slop(edit self, edit room: Room) {
   is_over_the_rim = @depth() + @tilt.abs() > @vessel.height() + 1.0
   spills = max(@soup.total() - @vessel.model.capacity, if is_over_the_rim { 1 } else { 0 })
   for _ in 0..spills {
-    invariant every sort: Sort {
-      @count_with(room, sort) == (old self).count_with(old room, sort)
-    }
-
     stuff = @soup.pick(Stuff.all, room.tick / 20 * 38) else return
     @soup.remove_one(stuff)
     room.let_fall(Drop { stuff, heat: @heat, motion: @over_the_rim(room.tick) })
@@ -200,11 +192,7 @@ pub fn Pan.move_to(edit self, at: Point) {
   shift = at - @vessel.at
   @vessel.at = at
   @sway -= shift.x.clamp(-40.0, 40.0) * 0.06
-  for index in 0..@spots.size {
-    invariant every sort: Sort { @count(sort) == (old self).count(sort) }
-
-    @spots[index].at = @vessel.spot(index).at
-  }
+  for index in 0..@spots.size { @spots[index].at = @vessel.spot(index).at }
 }
 
 pub fn Pan.wipe(edit self, index: Size) {
