@@ -39,7 +39,7 @@ pub fn Kitchen.new(job: Job) -> Kitchen {
     saucepan.punch(hole)
   }
 
-  Kitchen { pans: [saucepan], fire: Fire { at: Point(450.0, 420.0) }, room: Room {}, poured: soup }
+  Kitchen { pans: [saucepan], fire: Fire { at: Point(450.0, 420.0) }, room: Room(), poured: soup }
 }
 
 pub data Ledger { in_pans: Int, falling: Int, on_paper: Int, as_steam: Int, poured: Int }
@@ -58,7 +58,7 @@ pub fn Kitchen.ledger(self) -> Ledger {
 }
 
 // What has happened since this was last asked.
-pub fn Kitchen.take_reports(edit self) -> List<Report> { replace(edit @room.reports, []) }
+pub fn Kitchen.take_reports(edit self) -> List<Report> { @room.take_reports() }
 
 // Lets a sixtieth of a second pass. It can reach no clock and no source of chance.
 pub fn Kitchen.advance(edit self) uses nothing {

@@ -41,6 +41,26 @@ test "drips dampen the flame until the tin is too cold for sugar" {
   expect kitchen.has_seen(what)
 }
 
+const solids: List<Stuff> = [
+  :barley, :dough, :egg, :cheese, :sugar, :cinder, :solder, :rivet, :pitch,
+]
+
+test "only soup steams in the flame and dampens it, and only fuel fans it" {
+  stuff = Stuff.all[each(0..Stuff.all.size)]
+  var kitchen = Kitchen(Job { recipe: [], holes: [] })
+  for _ in 0..20 {
+    kitchen.pour(stuff, Point(450.0, 380.0))
+    kitchen.advance()
+  }
+
+  kitchen.run(2)
+  (steam, strength) = (kitchen.room.steam.of(stuff), kitchen.fire.strength)
+  expect kitchen.room.paper.of(stuff) == 20 - steam
+  expect if solids.has(stuff) { steam == 0 } else { 0 < steam < 20 }
+  expect (strength < 1.0) == not solids.has(stuff)
+  expect (strength > 1.0) == (stuff is :sugar | :cheese | :pitch)
+}
+
 test "barley that's poured in finds the hole and swells, and then the tin dries for solder" {
   var kitchen = leaking_at([over_fire])
   kitchen.run(3)

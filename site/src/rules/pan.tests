@@ -6,7 +6,7 @@ fn saucepan(recipe: [(Stuff, Size)]) -> Pan {
 }
 
 fn cook_for(seconds: Int, edit pan: Pan, fire: Fire) -> Room {
-  var room = Room {}
+  var room = Room()
   for _ in 0..seconds * 60 {
     room.tick += 1
     pan.advance(fire, edit room)
@@ -45,7 +45,7 @@ test "a soup boils its water away first" {
 test "a pan that has boiled dry gets hot enough to melt its solder" {
   var pan = saucepan([(:leek, 60)])
   _ = cook_for(10, edit pan, good_fire)
-  var room = Room {}
+  var room = Room()
   pan.dab(15, :solder, 0, edit room)
   _ = cook_for(5, edit pan, good_fire)
   expect pan.spots[15].patch is not none
@@ -60,7 +60,7 @@ test "an overfull pan spills just the excess" {
 
 test "a hasty move slops the soup, and a careful one doesn't" {
   (step, does_slop) = each((30.0, true), (2.0, false))
-  var pan = saucepan([(:leek, 1400)]), room = Room {}
+  var pan = saucepan([(:leek, 1400)]), room = Room()
   for _ in 0..8 {
     pan.move_to(pan.vessel.at + Point(step, 0.0))
     pan.advance(distant_fire, edit room)
@@ -70,7 +70,7 @@ test "a hasty move slops the soup, and a careful one doesn't" {
 }
 
 test "the punch knocks a patch into the soup before it widens the hole" {
-  var pan = saucepan([]), room = Room {}
+  var pan = saucepan([]), room = Room()
   pan.punch(15)
   pan.dab(15, :rivet, 0, edit room)
   pan.punch(15)

@@ -34,13 +34,28 @@ pub type Happening =
 // Something for the page to paint or remark on.
 pub data Report { what: Happening, at: Point }
 
-pub data Room {
-  tick: Int = 0,
-  falling: List<Drop> = [],
-  paper: Tally = Tally(),
-  steam: Tally = Tally(),
-  reports: List<Report> = [],
+pub type Room {
+  pub tick: Int = 0,
+  pub falling: List<Drop> = [],
+  pub readonly paper: Tally = Tally(),
+  pub readonly steam: Tally = Tally(),
+  pub readonly reports: List<Report> = [],
 }
+  // Nothing solid is ever gone as steam.
+  claim every stuff: Stuff { stuff.is_liquid() or @steam.of(stuff) == 0 }
+  // Each drop that's counted on the paper is reported as one stain of its own stuff.
+  claim every method except [take_reports] {
+    every stuff: Stuff {
+      @paper.of(stuff) - (old @paper).of(stuff)
+        == count_stains(@reports, stuff) - count_stains(old @reports, stuff)
+    }
+  }
+
+spec fn count_stains(reports: [Report], stuff: Stuff) -> Int {
+  reports.count(report => report.what == :stained(stuff))
+}
+
+pub fn Room.new() -> Room { Room {} }
 
 pub spec fn count_drops(drops: [Drop], sort: Sort) -> Int {
   drops.sum(drop => sort.among(drop.stuff, 1))
@@ -50,7 +65,17 @@ pub spec fn Room.count(self, sort: Sort) -> Int {
   count_drops(@falling, sort) + @paper.count(sort) + @steam.count(sort)
 }
 
-pub fn Room.report(edit self, what: Happening, at: Point) { @reports.push(Report { what, at }) }
+pub fn Room.report(edit self, what: Happening, at: Point) {
+  proved require what is not :stained(_)
+
+  @reports.push(Report { what, at })
+}
+
+pub fn Room.take_reports(edit self) -> List<Report> {
+  claim identical(result, old @reports) and @reports.is_empty() and @paper == old @paper
+
+  replace(edit @reports, [])
+}
 
 pub fn Room.let_fall(edit self, drop: Drop) {
   claim every sort: Sort {
@@ -66,10 +91,11 @@ pub fn Room.soak_up(edit self, stuff: Stuff, at: Point) {
   }
 
   @paper.add(stuff, 1)
-  @report(:stained(stuff), at)
+  @reports.push(Report { what: :stained(stuff), at })
 }
 
 pub fn Room.turn_to_steam(edit self, stuff: Stuff, how: Happening, at: Point) {
+  proved require stuff.is_liquid() and how is :boiled | :hissed
   claim every sort: Sort {
     @count(sort) == (old self).count(sort) + sort.among(stuff, 1)
   }

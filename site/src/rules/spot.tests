@@ -1,4 +1,4 @@
-data Bench { spot: Spot, soup: Tally = Tally.from([(:beet, 500)]), room: Room = Room {} }
+data Bench { spot: Spot, soup: Tally = Tally.from([(:beet, 500)]), room: Room = Room() }
 
 fn bench(weight: Size = 121, heat: F64 = 110.0) -> Bench {
   Bench { spot: Spot { at: Point(450.0, 300.0), side: :floor, bore: 1, weight, heat } }

@@ -61,7 +61,7 @@ pub fn Tally.remove_one(edit self, stuff: Stuff) {
 
 // Lines up the drops of these stuffs, and gives the one that's `percent` of the way along.
 pub fn Tally.pick(self, choices: [Stuff], percent: Int) -> Stuff? {
-  claim if result is some(stuff) { @of(stuff) > 0 }
+  claim if result is some(stuff) { choices.has(stuff) and @of(stuff) > 0 }
 
   var ahead = choices.sum(stuff => @of(stuff)) * percent.floor_mod(100) / 100
   for stuff in choices {
