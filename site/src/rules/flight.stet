@@ -4,6 +4,7 @@ import ./fire { Fire }
 import ./pan { Pan }
 import ./point { Point, sheet_size }
 import ./room { Drop, Motion }
+import ./vessel { Vessel }
 
 const gravity = 0.16
 const fastest_fall = 5.0
@@ -20,20 +21,42 @@ pub type Fate =
   | onto_tin(Place)
   | onto_paper(Point)
 
+pub spec fn Fate.stays_with(self, vessel: Vessel, index: Int) -> Bool {
+  match self {
+    :falling(next) => vessel.contains(next.at) or vessel.is_open_to(next.at)
+    :into_soup(pan) => pan == index
+    :onto_tin(place) => place.pan == index
+    :through_flame(_) | :onto_paper(_) => false
+  }
+}
+
 pub fn fate_of(drop: Drop, pans: [Pan], fire: Fire) -> Fate {
+  spec start = drop.motion.at
+  spec inside = pans.find_where(pan => pan.vessel.contains(start))
+
+  // A drop that's outside the pans only gets into one from over its mouth.
+  claim if inside is none {
+    match result {
+      :falling(next) | :through_flame(next) => every pan in pans {
+        if pan.vessel.contains(next.at) { pan.vessel.is_open_to(start) }
+      }
+      :onto_paper(_) => true
+      :into_soup(_) | :onto_tin(_) => false
+    }
+  }
+
+  // One that's in a pan comes to rest in that pan, and on the way it never crosses the tin.
+  claim if inside is some(index) and pans[index].vessel.is_on_sheet() {
+    result.stays_with(pans[index].vessel, index)
+  }
+
   from = drop.motion.at
   if pans.find_where(pan => pan.vessel.contains(from)) is some(index) {
     return fate_in_pan(drop, pans[index], index)
   }
 
   is_sheltered = fire.is_under(from) or pans.any(pan => is_bound_for(drop.motion, pan))
-  var motion = moved(drop.motion, is_sheltered)
-  if pans.any(pan => pan.vessel.contains(motion.at) and from.y > pan.vessel.at.y) {
-    // It has hit the outside of a pan.
-    motion.at.x = from.x
-    motion.velocity.x *= -0.3
-  }
-
+  motion = bounced(moved(drop.motion, is_sheltered), from, pans)
   if fire.is_under(from) and motion.at.y >= fire.at.y { return :through_flame(motion) }
   is_at_edge =
     not (margin <= motion.at.x <= sheet_size - margin) or motion.at.y > sheet_size - margin
@@ -66,6 +89,20 @@ fn moved(take motion: Motion, is_sheltered: Bool) -> Motion {
   motion
 }
 
+// A drop that hits the outside of a pan glances off its wall, or is stopped by its floor.
+fn bounced(take motion: Motion, from: Point, pans: [Pan]) -> Motion {
+  if pans.any(pan => pan.vessel.bars(from, motion.at)) {
+    motion.at.x = from.x
+    motion.velocity.x *= -0.3
+    if pans.any(pan => pan.vessel.bars(from, motion.at)) {
+      motion.at = from
+      motion.velocity.y = 0.0
+    }
+  }
+
+  motion
+}
+
 // A liquid joins the soup at its surface. A solid sinks, and a leak draws it in.
 fn fate_in_pan(drop: Drop, pan: Pan, index: Size) -> Fate {
   from = drop.motion.at
@@ -79,7 +116,8 @@ fn fate_in_pan(drop: Drop, pan: Pan, index: Size) -> Fate {
     if nearest_leak(pan, from) is some(spot) {
       toward = pan.spots[spot].at - from
       if toward.length() < 8.0 { return :onto_tin(Place { pan: index, spot }) }
-      return :falling(Motion { ..motion, at: from + toward * (sinking_speed / toward.length()) })
+      motion.at = pan.vessel.confine(from + toward * (sinking_speed / toward.length()))
+      return :falling(motion)
     }
 
     motion.at = from + motion.velocity
@@ -89,7 +127,7 @@ fn fate_in_pan(drop: Drop, pan: Pan, index: Size) -> Fate {
     return :onto_tin(Place { pan: index, spot: pan.vessel.spot_under(from.x) })
   }
 
-  motion.at.x = motion.at.x.clamp(pan.vessel.left() + 4.0, pan.vessel.right() - 4.0)
+  motion.at = pan.vessel.confine(motion.at)
   :falling(motion)
 }
 

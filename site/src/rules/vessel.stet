@@ -7,6 +7,7 @@ pub const spot_width = 20.0
 const highest_rim = 120.0
 const gap_between_pans = 30.0
 const headroom = 58.0
+const clearance = 4.0
 
 pub table Model | noun: Str       | across: Size | down: Size | capacity: Size {
   saucepan      | "saucepan"      | 16           | 8          | 1800
@@ -29,6 +30,28 @@ pub fn Vessel.spans(self, x: F64) -> Bool { @left() < x < @right() }
 
 pub fn Vessel.contains(self, point: Point) -> Bool {
   @spans(point.x) and @at.y < point.y < @floor()
+}
+
+// Whether a point is over its mouth, which is the only way in or out.
+pub fn Vessel.is_open_to(self, point: Point) -> Bool { @spans(point.x) and point.y <= @at.y }
+
+// Whether going from one point to another would be getting in through a wall or the floor.
+pub fn Vessel.bars(self, from: Point, to: Point) -> Bool {
+  @contains(to) and not @contains(from) and not @is_open_to(from)
+}
+
+pub spec fn Vessel.is_on_sheet(self) -> Bool {
+  0.0 <= @at.x <= sheet_size and 0.0 <= @at.y <= sheet_size
+}
+
+// The nearest point that's clear of the tin, between the walls and above the floor.
+pub fn Vessel.confine(self, point: Point) -> Point {
+  claim if @is_on_sheet() { @contains(result) or @is_open_to(result) }
+
+  Point(
+    point.x.max_ignoring_nan(@left() + clearance).min_ignoring_nan(@right() - clearance),
+    point.y.min_ignoring_nan(@floor() - clearance),
+  )
 }
 
 pub fn Vessel.crowds(self, other: Vessel) -> Bool {
