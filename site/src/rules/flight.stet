@@ -23,7 +23,7 @@ pub type Fate =
 
 pub spec fn Fate.stays_with(self, vessel: Vessel, index: Int) -> Bool {
   match self {
-    :falling(next) => vessel.contains(next.at) or vessel.is_open_to(next.at)
+    :falling(next) => vessel.encloses(next.at)
     :into_soup(pan) => pan == index
     :onto_tin(place) => place.pan == index
     :through_flame(_) | :onto_paper(_) => false
@@ -65,6 +65,22 @@ pub fn fate_of(drop: Drop, pans: [Pan], fire: Fire) -> Fate {
   } else {
     :falling(motion)
   }
+}
+
+// Where a drop is once the tongs have moved a pan, or none if the outside of the pan runs into it.
+// What's in the pan goes with it, and what's over its mouth may be scooped up.
+pub fn carried(motion: Motion, from: Vessel, to: Vessel) -> Motion? {
+  claim if from.contains(motion.at) and to.is_on_sheet() {
+    result is some(next) and to.encloses(next.at)
+  }
+
+  claim if result is some(next) and to.contains(next.at) { from.encloses(motion.at) }
+
+  if from.contains(motion.at) {
+    return Motion { ..motion, at: to.confine(motion.at + (to.at - from.at)) }
+  }
+
+  if to.contains(motion.at) and not from.is_open_to(motion.at) { none } else { motion }
 }
 
 // Whether it's over a pan, or soon will be.

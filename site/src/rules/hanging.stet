@@ -15,13 +15,23 @@ pub fn has_room(vessel: Vessel, pans: [Pan], fire: Point) -> Bool {
     and pans.all(pan => pan.vessel.model == vessel.model or not pan.vessel.crowds(vessel))
 }
 
+pub spec fn is_free_for(model: Model, vessel: Vessel, pans: [Pan], fire: Point) -> Bool {
+  vessel.model == model and vessel.is_on_sheet() and has_room(vessel, pans, fire)
+}
+
 // The free place that's most nearly under a leak.
 pub fn place_for(model: Model, pans: [Pan], fire: Point) -> Vessel? {
+  claim if result is some(vessel) { is_free_for(model, vessel, pans, fire) }
+
   leak = uncaught_leak(pans)
     else Point(pans[pans.size - 1].vessel.at.x, pans[pans.size - 1].vessel.floor())
   var places = List<Vessel>()
   for down in 0..90 {
+    invariant every vessel in places { is_free_for(model, vessel, pans, fire) }
+
     for across in -40..=40 {
+      invariant every vessel in places { is_free_for(model, vessel, pans, fire) }
+
       place =
         Vessel { model, at: leak }.hung_at(Point(leak.x + F64(across) * 20.0, F64(down) * 10.0))
       if has_room(place, pans, fire) { places.push(place) }

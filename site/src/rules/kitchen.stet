@@ -1,7 +1,7 @@
 // The whole workshop, and the account of every drop that has been brought into it.
 import ./aim
 import ./fire { Fire }
-import ./flight { Fate, fate_of }
+import ./flight { Fate, carried, fate_of }
 import ./hanging
 import ./job { Job }
 import ./noise { jitter, scatter }
@@ -24,6 +24,16 @@ pub type Kitchen {
   claim every sort: Sort { @poured.count(sort) == count_all(@pans, @room, sort) }
   // Nothing else can balance the account by changing what it says was poured.
   claim every method except [pour, dab] { @poured == old @poured }
+  // A pan keeps its place in the list, so a position always names the same one.
+  claim every index, pan in @pans { Int(pan.vessel.model) == index and pan.vessel.is_on_sheet() }
+  // Of any two pans, the one that was hung or moved last kept clear of the other.
+  claim every first in @pans {
+    every second in @pans {
+      first.vessel.model == second.vessel.model
+        or not first.vessel.crowds(second.vessel)
+        or not second.vessel.crowds(first.vessel)
+    }
+  }
 
 spec fn count_all(pans: [Pan], room: Room, sort: Sort) -> Int {
   pans.sum(pan => pan.count(sort)) + room.count(sort)
@@ -175,9 +185,45 @@ pub fn Kitchen.move_fire(edit self, to: Point) {
   if not @pans.any(pan => hanging.crowds_fire(pan.vessel, at)) { @fire.at = at }
 }
 
+// A falling drop that the pan runs into is smeared on the paper.
 pub fn Kitchen.move_pan(edit self, index: Size, to: Point) {
-  moved = @pans[index].vessel.hung_at(to)
-  if hanging.has_room(moved, @pans, @fire.at) { @pans[index].move_to(moved.at) }
+  // Whatever is still falling or sinking inside the pan goes with it.
+  claim every stuff: Stuff {
+    count_enclosed(@room.falling, @pans[index].vessel, stuff)
+      >= count_inside(old @room.falling, old @pans[index].vessel, stuff)
+  }
+
+  before = @pans[index].vessel
+  moved = before.hung_at(to)
+  if not hanging.has_room(moved, @pans, @fire.at) { return }
+  @pans[index].move_to(moved.at)
+  drops = replace(edit @room.falling, [])
+  for done, drop in drops {
+    invariant every sort: Sort {
+      @poured.count(sort)
+        == count_all(@pans, @room, sort)
+          + count_drops(drops, sort)
+          - count_drops(drops[..done], sort)
+    }
+
+    invariant every stuff: Stuff {
+      count_enclosed(@room.falling, moved, stuff) >= count_inside(drops[..done], before, stuff)
+    }
+
+    if carried(drop.motion, before, moved) is some(motion) {
+      @room.let_fall(Drop { ..drop, motion })
+    } else {
+      @room.soak_up(drop.stuff, drop.motion.at)
+    }
+  }
+}
+
+spec fn count_enclosed(drops: [Drop], vessel: Vessel, stuff: Stuff) -> Int {
+  drops.count(drop => drop.stuff == stuff and vessel.encloses(drop.motion.at))
+}
+
+spec fn count_inside(drops: [Drop], vessel: Vessel, stuff: Stuff) -> Int {
+  drops.count(drop => drop.stuff == stuff and vessel.contains(drop.motion.at))
 }
 
 pub fn Kitchen.spare_pan(self) -> Model? { Model.all.get(@pans.size) }

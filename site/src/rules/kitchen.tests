@@ -120,6 +120,28 @@ test "neither a pan nor the fire can be moved into a pan" {
   expect kitchen == before
 }
 
+test "a rivet that's still sinking goes with its pan" {
+  var kitchen = leaking_at([])
+  kitchen.pour(:rivet, Point(350.0, 285.0))
+  kitchen.move_pan(0, each(Point(600.0, 150.0), Point(450.0, 120.0)))
+  expect kitchen.room.falling[0].motion.at == kitchen.pans[0].vessel.at + Point(-100.0, 135.0)
+  kitchen.run(2)
+  expect kitchen.pans[0].soup.of(:rivet) == 1
+}
+
+test "a pan that's moved catches a drop in its mouth, but not through its wall" {
+  (drop_at, pan_to, caught) = each(
+    (Point(450.0, 125.0), Point(450.0, 120.0), 1),
+    (Point(660.0, 220.0), Point(520.0, 150.0), 0),
+    (Point(320.0, 340.0), Point(450.0, 200.0), 0),
+  )
+  var kitchen = leaking_at([])
+  kitchen.pour(:tomato, drop_at)
+  kitchen.move_pan(0, pan_to)
+  kitchen.run(2)
+  expect (kitchen.pans[0].soup.of(:tomato), kitchen.room.paper.of(:tomato)) == (caught, 1 - caught)
+}
+
 test "nothing hovers between two leaks" (stuff: Stuff, across: Step, down: Step) {
   var kitchen = leaking_at([5, over_fire, 15, 22, 27])
   kitchen.pour(stuff, Point(270.0 + F64(across) * 4.0, 60.0 + F64(down) * 3.0))

@@ -35,10 +35,11 @@ pub fn Vessel.contains(self, point: Point) -> Bool {
 // Whether a point is over its mouth, which is the only way in or out.
 pub fn Vessel.is_open_to(self, point: Point) -> Bool { @spans(point.x) and point.y <= @at.y }
 
+// Whether a point is on the soup's side of the tin.
+pub fn Vessel.encloses(self, point: Point) -> Bool { @contains(point) or @is_open_to(point) }
+
 // Whether going from one point to another would be getting in through a wall or the floor.
-pub fn Vessel.bars(self, from: Point, to: Point) -> Bool {
-  @contains(to) and not @contains(from) and not @is_open_to(from)
-}
+pub fn Vessel.bars(self, from: Point, to: Point) -> Bool { @contains(to) and not @encloses(from) }
 
 pub spec fn Vessel.is_on_sheet(self) -> Bool {
   0.0 <= @at.x <= sheet_size and 0.0 <= @at.y <= sheet_size
@@ -46,12 +47,17 @@ pub spec fn Vessel.is_on_sheet(self) -> Bool {
 
 // The nearest point that's clear of the tin, between the walls and above the floor.
 pub fn Vessel.confine(self, point: Point) -> Point {
-  claim if @is_on_sheet() { @contains(result) or @is_open_to(result) }
+  claim if @is_on_sheet() { @encloses(result) }
 
   Point(
-    point.x.max_ignoring_nan(@left() + clearance).min_ignoring_nan(@right() - clearance),
+    between(point.x, @left() + clearance, @right() - clearance),
     point.y.min_ignoring_nan(@floor() - clearance),
   )
+}
+
+// As `clamp`, except that even a NaN ends up in the range.
+fn between(number: F64, low: F64, high: F64) -> F64 {
+  number.max_ignoring_nan(low).min_ignoring_nan(high)
 }
 
 pub fn Vessel.crowds(self, other: Vessel) -> Bool {
@@ -62,11 +68,16 @@ pub fn Vessel.crowds(self, other: Vessel) -> Bool {
 
 // The same vessel, hung as near to a point as the edges of the sheet allow.
 pub fn Vessel.hung_at(self, point: Point) -> Vessel {
+  claim result.model == @model and result.is_on_sheet()
+
   margin = @width() / 2.0 + gap_between_pans
   lowest_rim = sheet_size - @height() - gap_between_pans
   Vessel {
     model: @model,
-    at: Point(point.x.clamp(margin, sheet_size - margin), point.y.clamp(highest_rim, lowest_rim)),
+    at: Point(
+      between(point.x, margin, sheet_size - margin),
+      between(point.y, highest_rim, lowest_rim),
+    ),
   }
 }
 
