@@ -126,6 +126,9 @@ pub fn Kitchen.pour(edit self, stuff: Stuff, at: Point) {
     @poured.count(sort) == (old @poured).count(sort) + sort.among(stuff, 1)
   }
 
+  // What's let go inside a sound pan starts its fall inside it.
+  claim if (old self).is_in_a_sound_pan(at) { @room.has_let_fall(stuff, at, old @room) }
+
   number = @poured.total()
   tin = @tin_for(stuff, at)
   @poured.add(stuff, 1)
@@ -136,9 +139,14 @@ pub fn Kitchen.pour(edit self, stuff: Stuff, at: Point) {
   }
 }
 
-// The tin that a drop would land on. Inside a pan, a liquid always goes into the soup.
+// The tin that a drop would land on. From inside a pan, only a solid can reach that, and only at a
+// hole, since whatever doesn't stick there falls off the outside.
 pub fn Kitchen.tin_for(self, stuff: Stuff, at: Point) -> aim.Place? {
-  if stuff.is_liquid() and @is_in_a_pan(at) { none } else { aim.touched(@pans, at) }
+  place = try aim.touched(@pans, at)
+  if not @is_in_a_pan(at) { return place }
+  pan = @pans[place.pan]
+  is_at_its_hole = pan.vessel.contains(at) and pan.spots[place.spot].bore > 0
+  if is_at_its_hole and not stuff.is_liquid() { place } else { none }
 }
 
 fn from_the_hand(at: Point, number: Int) -> Motion {
@@ -152,6 +160,8 @@ pub fn Kitchen.dab(edit self, stuff: Stuff, at: Point) {
     @poured.count(sort) == (old @poured).count(sort) + sort.among(stuff, 1)
   }
 
+  claim if (old self).is_in_a_sound_pan(at) { @room.has_let_fall(stuff, at, old @room) }
+
   if @is_in_a_pan(at) or aim.touched(@pans, at) is not none or @fire.is_around(at) {
     return @pour(stuff, at)
   }
@@ -161,6 +171,10 @@ pub fn Kitchen.dab(edit self, stuff: Stuff, at: Point) {
 }
 
 fn Kitchen.is_in_a_pan(self, at: Point) -> Bool { @pans.any(pan => pan.vessel.contains(at)) }
+
+spec fn Kitchen.is_in_a_sound_pan(self, at: Point) -> Bool {
+  @is_in_a_pan(at) and every pan in @pans { pan.is_sound() or not pan.vessel.contains(at) }
+}
 
 pub fn Kitchen.punch(edit self, at: Point) {
   place = aim.struck(@pans, at) else return

@@ -83,6 +83,21 @@ test "above a pan, a dab marks the paper and a pour joins the soup" {
   expect kitchen.pans[0].soup.of(:cabbage) == 1
 }
 
+test "whatever is let go inside a sound pan joins its soup, even beside the tin" {
+  stuff = Stuff.all[each(0..Stuff.all.size)]
+  var kitchen = Kitchen(Job { recipe: [], holes: [] })
+  kitchen.dab(stuff, each(Point(420.0, 305.0), Point(295.0, 220.0), Point(605.0, 220.0)))
+  kitchen.run(1)
+  expect kitchen.pans[0].soup == Tally.from([(stuff, 1)])
+}
+
+test "a hole can be patched from just inside the pan, where a liquid joins the soup" {
+  var kitchen = leaking_at([over_fire])
+  for stuff in [Stuff.dough, :tomato] { kitchen.dab(stuff, Point(420.0, 305.0)) }
+  kitchen.advance()
+  expect kitchen.has_seen(:stuck(:dough)) and kitchen.pans[0].soup.of(:tomato) == 1
+}
+
 type Step = Int where 0 <= it <= 90
 
 test "whatever is poured, wherever, soon comes to rest" (stuff: Stuff, across: Step, down: Step) {

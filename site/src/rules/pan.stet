@@ -34,6 +34,10 @@ pub spec fn Pan.count(self, sort: Sort) -> Int {
 
 pub spec fn Pan.count_with(self, room: Room, sort: Sort) -> Int { @count(sort) + room.count(sort) }
 
+pub spec fn Pan.is_sound(self) -> Bool {
+  every spot in @spots { spot.bore == 0 }
+}
+
 pub fn Pan.new(vessel: Vessel, soup: Tally) -> Pan {
   claim every sort: Sort { result.count(sort) == soup.count(sort) }
 

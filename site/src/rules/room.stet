@@ -65,6 +65,12 @@ pub spec fn Room.count(self, sort: Sort) -> Int {
   count_drops(@falling, sort) + @paper.count(sort) + @steam.count(sort)
 }
 
+pub spec fn Room.has_let_fall(self, stuff: Stuff, at: Point, before: Room) -> Bool {
+  @falling.get(before.falling.size) is some(drop)
+    and drop.stuff == stuff
+    and identical(drop.motion.at, at)
+}
+
 pub fn Room.report(edit self, what: Happening, at: Point) {
   proved require what is not :stained(_)
 
