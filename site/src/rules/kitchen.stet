@@ -5,7 +5,7 @@ import ./flight { Fate, carried, fate_of }
 import ./hanging
 import ./job { Job }
 import ./noise { jitter, scatter }
-import ./pan { Pan }
+import ./pan { Pan, landing_takes_nothing }
 import ./point { Point }
 import ./room { Drop, Motion, Report, Room, count_drops }
 import ./stuff { Sort, Stuff }
@@ -24,6 +24,11 @@ pub type Kitchen {
   claim every sort: Sort { @poured.count(sort) == count_all(@pans, @room, sort) }
   // Nothing else can balance the account by changing what it says was poured.
   claim every method except [pour, dab] { @poured == old @poured }
+  // Only time takes anything out of a soup.
+  claim every method except [advance, advance_pans] {
+    @pans.size >= old @pans.size
+      and every index, pan in old @pans { @pans[index].soup.has_all_of(pan.soup) }
+  }
   // A pan keeps its place in the list, so a position always names the same one.
   claim every index, pan in @pans { Int(pan.vessel.model) == index and pan.vessel.is_on_sheet() }
   // Of any two pans, the one that was hung or moved last kept clear of the other.
@@ -72,9 +77,38 @@ pub fn Kitchen.take_reports(edit self) -> List<Report> { @room.take_reports() }
 
 // Lets a sixtieth of a second pass. It can reach no clock and no source of chance.
 pub fn Kitchen.advance(edit self) uses nothing {
+  // A sound or mended pan, whose soup is below its rim, loses no more than has gone as steam.
+  claim every index, pan in @pans { pan.has_only_steamed(old @pans[index], @room, old @room) }
+
   @room.tick += 1
   @fire.recover()
-  for index in 0..@pans.size { @pans[index].advance(@fire, edit @room) }
+  @advance_pans()
+  spec cooked = self
+  @advance_drops()
+  prove every index, pan in @pans { pan.has_only_steamed(old @pans[index], @room, old @room) } by {
+    landing_takes_nothing(old @pans[index], cooked.pans[index], pan, old @room, cooked.room, @room)
+  }
+}
+
+fn Kitchen.advance_pans(edit self) {
+  claim @pans.size == old @pans.size
+  claim every index, pan in @pans { pan.has_only_steamed(old @pans[index], @room, old @room) }
+
+  for index in 0..@pans.size {
+    invariant @room.steam.has_all_of(old @room.steam)
+    invariant every later in index..@pans.size { identical(@pans[later], old @pans[later]) }
+    invariant every done in 0..index {
+      @pans[done].has_only_steamed(old @pans[done], @room, old @room)
+    }
+
+    @pans[index].advance(@fire, edit @room)
+  }
+}
+
+fn Kitchen.advance_drops(edit self) {
+  claim @pans.size == old @pans.size
+  claim every index, pan in @pans { pan.has_only_gained(old @pans[index]) }
+  claim @room.steam.has_all_of(old @room.steam)
 
   drops = replace(edit @room.falling, [])
   for index, drop in drops {
@@ -85,6 +119,9 @@ pub fn Kitchen.advance(edit self) uses nothing {
           - count_drops(drops[..index], sort)
     }
 
+    invariant @pans.size == old @pans.size
+    invariant every place, pan in @pans { pan.has_only_gained(old @pans[place]) }
+
     deliver(drop, fate_of(drop, @pans, @fire), edit @pans, edit @fire, edit @room)
   }
 }
@@ -93,6 +130,9 @@ fn deliver(drop: Drop, fate: Fate, edit pans: List<Pan>, edit fire: Fire, edit r
   claim every sort: Sort {
     count_all(pans, room, sort) == count_all(old pans, old room, sort) + sort.among(drop.stuff, 1)
   }
+
+  claim pans.size == old pans.size
+  claim every index, pan in pans { pan.has_only_gained(old pans[index]) }
 
   match fate {
     :falling(motion) => room.let_fall(Drop { ..drop, motion })

@@ -180,3 +180,12 @@ test "a dab of water saves burning sugar" {
   kitchen.run(6)
   expect kitchen.has_seen(:ignited) and kitchen.pans[0].open_holes() == 0
 }
+
+test "a mended pan loses nothing but steam" {
+  var kitchen = leaking_at([over_fire])
+  kitchen.torch(under_the_hole, 100.0)
+  kitchen.dab(:solder, under_the_hole)
+  kitchen.run(60)
+  ledger = kitchen.ledger()
+  expect ledger.as_steam > 0 and ledger.in_pans == 1401 - ledger.as_steam
+}

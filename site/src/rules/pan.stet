@@ -4,11 +4,13 @@ import ./material { Material }
 import ./noise { jitter, scatter }
 import ./patch { widest_bore }
 import ./point { Point }
-import ./room { Drop, Motion, Room, room_heat }
+import ./room { Drop, Motion, Room, count_at_height, room_heat }
 import ./spot { Spot }
 import ./stuff { Sort, Stuff, liquids }
 import ./tally { Tally }
 import ./vessel { Vessel }
+
+part specs/pan
 
 pub const boiling = 100.0
 
@@ -25,17 +27,6 @@ pub data Pan {
   simmer: F64 = 0.0,
   tilt: F64 = 0.0,
   sway: F64 = 0.0,
-}
-
-// A patch counts as being in its pan.
-pub spec fn Pan.count(self, sort: Sort) -> Int {
-  @soup.count(sort) + @spots.sum(spot => spot.count(sort))
-}
-
-pub spec fn Pan.count_with(self, room: Room, sort: Sort) -> Int { @count(sort) + room.count(sort) }
-
-pub spec fn Pan.is_sound(self) -> Bool {
-  every spot in @spots { spot.bore == 0 }
 }
 
 pub fn Pan.new(vessel: Vessel, soup: Tally) -> Pan {
@@ -56,15 +47,37 @@ pub fn Pan.depth(self) -> F64 {
 
 pub fn Pan.surface(self) -> F64 { @vessel.floor() - @depth() }
 pub fn Pan.is_boiling(self) -> Bool { @heat >= boiling and @soup.liquid() > 0 }
-pub fn Pan.open_holes(self) -> Int { @spots.count(spot => spot.opening() > 0) }
+
+pub fn Pan.open_holes(self) -> Int {
+  claim (result == 0) == @is_tight()
+
+  @spots.count(spot => spot.opening() > 0)
+}
 
 pub fn Pan.advance(edit self, fire: Fire, edit room: Room) {
   claim every sort: Sort {
     @count_with(room, sort) == (old self).count_with(old room, sort)
   }
 
+  // Soup leaves a pan with no open hole only as steam, or over the rim if it stands that high.
+  claim if @is_tight() {
+    every stuff: Stuff {
+      @count_unleaked(room, stuff) >= (old self).count_unleaked(old room, stuff)
+    }
+  }
+
+  claim if @is_tight() and @can_hold(old @soup) {
+    every stuff: Stuff {
+      @count_unspilled(room, stuff) >= (old self).count_unspilled(old room, stuff)
+    }
+  }
+
+  claim identical(@vessel, old @vessel) and room.steam.has_all_of(old room.steam)
+
   @cook(fire, edit room)
+  spec cooked = @soup
   @slop(edit room)
+  proof less_soup_fits(self, old @soup, cooked)
   @weather_tin(fire, edit room)
 }
 
@@ -73,8 +86,16 @@ fn Pan.weather_tin(edit self, fire: Fire, edit room: Room) {
     @count_with(room, sort) == (old self).count_with(old room, sort)
   }
 
+  claim identical(self, Pan { ..old self, spots: @spots, soup: @soup })
+    and room.steam == old room.steam
+  claim if @is_tight() { @soup.has_all_of(old @soup) }
+  claim (old room.falling).is_prefix_of(room.falling)
+
   surface = @surface()
   for index in 0..@spots.size {
+    invariant @soup.has_all_of(old @soup) or any done in 0..index { not @spots[done].is_tight() }
+    invariant (old room.falling).is_prefix_of(room.falling)
+
     edit spot = @spots[index]
     spot.weather(fire.warmth_at(spot.at), @heat, spot.at.y - surface)
     spot.wear(edit @soup, edit room)
@@ -87,6 +108,12 @@ fn Pan.cook(edit self, fire: Fire, edit room: Room) {
   claim every sort: Sort {
     @count_with(room, sort) == (old self).count_with(old room, sort)
   }
+
+  claim every kind: Stuff {
+    @count_unspilled(room, kind) == (old self).count_unspilled(old room, kind)
+  }
+
+  claim @soup.total() <= old @soup.total()
 
   settled = room_heat + 125.0 * fire.warmth_at(Point(@vessel.at.x, @vessel.floor()))
   heat = @heat + (settled - @heat) / (200.0 + F64(@soup.total()) / 5.0)
@@ -107,10 +134,18 @@ fn Pan.slop(edit self, edit room: Room) {
     @count_with(room, sort) == (old self).count_with(old room, sort)
   }
 
+  claim every kind: Stuff {
+    @count_unleaked(room, kind) == (old self).count_unleaked(old room, kind)
+  }
+
+  claim if @can_hold(old @soup) { identical(@soup, old @soup) and identical(room, old room) }
+
   @sway = (@sway - @tilt * 0.02) * 0.96
   @tilt = max(min(@tilt + @sway, @depth()), -@depth())
   is_over_the_rim = @depth() + @tilt.abs() > @vessel.height() + 1.0
   spills = max(@soup.total() - @vessel.model.capacity, if is_over_the_rim { 1 } else { 0 })
+  prove @vessel.height() < @vessel.height() + 1.0 by { cases @vessel.model }
+  prove spills == 0 or not @can_hold(@soup)
   for _ in 0..spills {
     stuff = @soup.pick(Stuff.all, room.tick / 20 * 38) else return
     @soup.remove_one(stuff)
@@ -122,7 +157,7 @@ fn Pan.over_the_rim(self, tick: Int) -> Motion {
   spell = tick / 20
   way = if @tilt + jitter(spell, 2) > 0.0 { 1.0 } else { -1.0 }
   Motion {
-    at: @vessel.at + Point(way * (@vessel.width() / 2.0 + 8.0), 0.0),
+    at: Point(@vessel.at.x + way * (@vessel.width() / 2.0 + 8.0), @vessel.at.y),
     velocity: Point(way * (0.6 + @tilt.abs() / 25.0), -1.0),
     reach: (25.0 + 60.0 * scatter(spell, 3) + 6.0 * scatter(tick, 3)).to_int_clamped(),
     drift: way * 3.0 * scatter(spell, 4),
@@ -156,6 +191,8 @@ pub fn Pan.settle(edit self, index: Size, stuff: Stuff, edit room: Room) {
   claim every sort: Sort {
     @count_with(room, sort) == (old self).count_with(old room, sort) + sort.among(stuff, 1)
   }
+
+  claim @has_only_gained(old self)
 
   edit spot = @spots[index]
   if spot.bore > 0 and Material.of(stuff) is some(material) {

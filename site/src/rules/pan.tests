@@ -58,6 +58,24 @@ test "an overfull pan spills just the excess" {
   expect cook_for(2, edit pan, distant_fire).falling.size == 30
 }
 
+test "what spills starts beside the rim, and heads away from the pan" {
+  var pan = saucepan([(:leek, 1800)])
+  pan.move_to(pan.vessel.at + Point(each(-30.0, 30.0), 0.0))
+  spilled = cook_for(1, edit pan, distant_fire).falling
+  expect spilled.size > 10
+  for drop in spilled {
+    offset = drop.motion.at - pan.vessel.at
+    expect (offset.x.abs(), offset.y) == (168.0, 0.0) and offset.x * drop.motion.velocity.x > 0.0
+  }
+}
+
+test "a pan boils away every drop of liquid, and nothing else" {
+  var pan = saucepan(Stuff.all.map(stuff => (stuff, Size(3))))
+  room = cook_for(60, edit pan, good_fire)
+  expect (room.steam.liquid(), room.steam.total()) == (21, 21)
+  expect (pan.soup.liquid(), pan.soup.total()) == (0, 27)
+}
+
 test "a hasty move slops the soup, and a careful one doesn't" {
   (step, does_slop) = each((30.0, true), (2.0, false))
   var pan = saucepan([(:leek, 1400)]), room = Room()

@@ -79,7 +79,14 @@ fn Patch.along(self, span: Span) -> Int {
 }
 
 // The percentage of the leak that it stops.
-pub fn Patch.seal(self) -> Int { @along(material.seal(@material)) }
+pub fn Patch.seal(self) -> Int {
+  claim 0 < result <= 100
+
+  // Once it has set, everything seals fully but a rivet, which always weeps.
+  claim if @material == :rivet { result < 100 } else { result == 100 or not @is_set() }
+
+  @along(material.seal(@material))
+}
 
 // The most weight that it can take without straining.
 pub fn Patch.bears(self, tin: Conditions) -> Int {

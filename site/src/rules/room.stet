@@ -61,6 +61,10 @@ pub spec fn count_drops(drops: [Drop], sort: Sort) -> Int {
   drops.sum(drop => sort.among(drop.stuff, 1))
 }
 
+pub spec fn count_at_height(drops: [Drop], y: F64, stuff: Stuff) -> Int {
+  drops.count(drop => drop.stuff == stuff and identical(drop.motion.at.y, y))
+}
+
 pub spec fn Room.count(self, sort: Sort) -> Int {
   count_drops(@falling, sort) + @paper.count(sort) + @steam.count(sort)
 }

@@ -42,6 +42,29 @@ pub spec fn count_around(spot: Spot, soup: Tally, room: Room, sort: Sort) -> Int
   spot.count(sort) + soup.count(sort) + room.count(sort)
 }
 
+pub spec fn Spot.is_tight(self) -> Bool {
+  @bore == 0 or (@patch is some(patch) and patch.seal() == 100)
+}
+
+// A patch that lodged during this tick doesn't count, since the hole may have dripped first.
+pub spec fn Spot.has_stayed_tight(self) -> Bool {
+  @bore == 0 or (@patch is some(patch) and patch.seal() == 100 and patch.age > 0)
+}
+
+pub spec fn Spot.has_only_gained(self, before: Spot) -> Bool {
+  identical(self, Spot { ..before, patch: @patch }) and match before.patch {
+    some(patch) => @holds(patch)
+    none => (@patch?.age else 0) == 0
+  }
+}
+
+// Whether this patch is on the tin, just as it is or with more drops added.
+pub spec fn Spot.holds(self, patch: Patch) -> Bool {
+  @patch is some(held)
+    and held.drops >= patch.drops
+    and held == Patch { ..patch, drops: held.drops }
+}
+
 pub fn Spot.conditions(self) -> Conditions {
   Conditions {
     heat: @heat.to_int_clamped(0, 999),
@@ -56,6 +79,8 @@ pub fn Spot.face(self) -> Point { @at + @side.outward * 9.0 }
 
 // How much of a hole is left open, from 0 to 100.
 pub fn Spot.opening(self) -> Int {
+  claim 0 <= result <= 100 and (result == 0) == @is_tight()
+
   if @bore == 0 { 0 } else { 100 - (@patch?.seal() else 0) }
 }
 
@@ -178,10 +203,15 @@ pub fn Spot.leak(edit self, soup_heat: F64, edit soup: Tally, edit room: Room) {
     count_around(self, soup, room, sort) == count_around(old self, old soup, old room, sort)
   }
 
-  // Nothing gets through sound tin, or through a hole that's above the soup.
-  claim if old @bore == 0 or old @weight == 0 { identical(soup, old soup) }
+  // Nothing gets through sound tin, a patch that seals fully, or a hole that's above the soup.
+  claim if (old self).is_tight() or old @weight == 0 {
+    identical(soup, old soup) and identical(room, old room)
+  }
 
-  if @bore == 0 or @weight == 0 or @staunched > 0 { return }
+  // No solid gets through any hole.
+  claim every kind: Stuff { kind.is_liquid() or soup.of(kind) == (old soup).of(kind) }
+
+  if @opening() == 0 or @weight == 0 or @staunched > 0 { return }
   spell = (room.tick + @seed * 97) / ticks_in_a_spell
   stuff = soup.pick(liquids, spell * 38 + @seed * 23) else return
   @seepage += (F64(@weight).sqrt() + 2.0) * F64(@bore * @opening()) / 100.0

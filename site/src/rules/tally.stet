@@ -36,6 +36,10 @@ pub spec fn Tally.count(self, sort: Sort) -> Int {
   }
 }
 
+pub spec fn Tally.has_all_of(self, other: Tally) -> Bool {
+  every stuff: Stuff { @of(stuff) >= other.of(stuff) }
+}
+
 pub fn Tally.liquid(self) -> Int {
   Stuff.all.sum(stuff => if stuff.is_liquid() { @of(stuff) } else { 0 })
 }
@@ -52,6 +56,8 @@ pub fn Tally.add(edit self, stuff: Stuff, drops: Size) {
 
 pub fn Tally.remove_one(edit self, stuff: Stuff) {
   proved require @of(stuff) > 0
+  claim @of(stuff) == old @of(stuff) - 1
+  claim every other: Stuff { other == stuff or @of(other) == (old self).of(other) }
   claim every sort: Sort {
     @count(sort) == (old self).count(sort) - sort.among(stuff, 1)
   }
