@@ -29,6 +29,11 @@ pub type Kitchen {
     @pans.size >= old @pans.size
       and every index, pan in old @pans { @pans[index].soup.has_all_of(pan.soup) }
   }
+  // Only time, the punch or another patch takes a patch off, and each of those claims when it may.
+  claim every method except [advance, advance_pans, punch, pour, dab] {
+    @pans.size >= old @pans.size
+      and every index, pan in old @pans { @pans[index].keeps_patches_of(pan, none) }
+  }
   // A pan keeps its place in the list, so a position always names the same one.
   claim every index, pan in @pans { Int(pan.vessel.model) == index and pan.vessel.is_on_sheet() }
   // Of any two pans, the one that was hung or moved last kept clear of the other.
@@ -80,6 +85,9 @@ pub fn Kitchen.advance(edit self) uses nothing {
   // A sound or mended pan, whose soup is below its rim, loses no more than has gone as steam.
   claim every index, pan in @pans { pan.has_only_steamed(old @pans[index], @room, old @room) }
 
+  // Every patch ages, and comes off only if it has failed, or is raw egg that has run.
+  claim every index, pan in @pans { pan.has_aged_from(old @pans[index]) }
+
   @room.tick += 1
   @fire.recover()
   @advance_pans()
@@ -93,8 +101,10 @@ pub fn Kitchen.advance(edit self) uses nothing {
 fn Kitchen.advance_pans(edit self) {
   claim @pans.size == old @pans.size
   claim every index, pan in @pans { pan.has_only_steamed(old @pans[index], @room, old @room) }
+  claim every index, pan in @pans { pan.has_aged_from(old @pans[index]) }
 
   for index in 0..@pans.size {
+    invariant every done in 0..index { @pans[done].has_aged_from(old @pans[done]) }
     invariant @room.steam.has_all_of(old @room.steam)
     invariant every later in index..@pans.size { identical(@pans[later], old @pans[later]) }
     invariant every done in 0..index {
@@ -168,6 +178,7 @@ pub fn Kitchen.pour(edit self, stuff: Stuff, at: Point) {
 
   // What's let go inside a sound pan starts its fall inside it.
   claim if (old self).is_in_a_sound_pan(at) { @room.has_let_fall(stuff, at, old @room) }
+  claim every index, pan in old @pans { @pans[index].keeps_or_betters_patches_of(pan, stuff) }
 
   number = @poured.total()
   tin = @tin_for(stuff, at)
@@ -201,6 +212,7 @@ pub fn Kitchen.dab(edit self, stuff: Stuff, at: Point) {
   }
 
   claim if (old self).is_in_a_sound_pan(at) { @room.has_let_fall(stuff, at, old @room) }
+  claim every index, pan in old @pans { @pans[index].keeps_or_betters_patches_of(pan, stuff) }
 
   if @is_in_a_pan(at) or aim.touched(@pans, at) is not none or @fire.is_around(at) {
     return @pour(stuff, at)
@@ -217,6 +229,12 @@ spec fn Kitchen.is_in_a_sound_pan(self, at: Point) -> Bool {
 }
 
 pub fn Kitchen.punch(edit self, at: Point) {
+  // It knocks out no patch but the one that it hits.
+  spec hit = aim.struck(old @pans, at)
+  claim every index, pan in old @pans {
+    @pans[index].keeps_patches_of(pan, if hit?.pan == some(index) { hit?.spot } else { none })
+  }
+
   place = aim.struck(@pans, at) else return
   @pans[place.pan].punch(place.spot)
   @room.report(:punched, @pans[place.pan].spots[place.spot].face())

@@ -72,6 +72,7 @@ pub fn Pan.advance(edit self, fire: Fire, edit room: Room) {
     }
   }
 
+  claim @has_aged_from(old self)
   claim identical(@vessel, old @vessel) and room.steam.has_all_of(old room.steam)
 
   @cook(fire, edit room)
@@ -89,12 +90,15 @@ fn Pan.weather_tin(edit self, fire: Fire, edit room: Room) {
   claim identical(self, Pan { ..old self, spots: @spots, soup: @soup })
     and room.steam == old room.steam
   claim if @is_tight() { @soup.has_all_of(old @soup) }
+  claim @has_aged_from(old self)
   claim (old room.falling).is_prefix_of(room.falling)
 
   surface = @surface()
   for index in 0..@spots.size {
     invariant @soup.has_all_of(old @soup) or any done in 0..index { not @spots[done].is_tight() }
     invariant (old room.falling).is_prefix_of(room.falling)
+    invariant every later in index..@spots.size { identical(@spots[later], old @spots[later]) }
+    invariant every done in 0..index { @spots[done].has_aged_from(old @spots[done]) }
 
     edit spot = @spots[index]
     spot.weather(fire.warmth_at(spot.at), @heat, spot.at.y - surface)

@@ -71,6 +71,8 @@ pub fn Patch.sag(self) -> F64 {
 
 // Raw egg loses a drop every second until it sets.
 pub fn Patch.is_dripping(self) -> Bool {
+  claim if result { @material == :egg and @set < complete }
+
   @material == :egg and not @is_set() and @age % ticks_between_egg_drips == 0
 }
 

@@ -1,11 +1,13 @@
 // A thumb's width of a pan's tin, which may have a hole in it and a patch on it.
-import ./material { Material }
+import ./material { Material, strength }
 import ./noise { jitter, scatter }
 import ./patch { Bore, Cause, Conditions, Patch, Refusal, largest_patch, refusal }
 import ./point { Point }
 import ./room { Drop, Motion, Room, room_heat }
 import ./stuff { Sort, Stuff, liquids }
 import ./tally { Tally }
+
+part specs/spot
 
 // How much has to seep through a hole to make one drop.
 pub const drop_volume = 230.0
@@ -31,38 +33,6 @@ pub data Spot {
   patch: Patch? = none,
   seepage: F64 = 0.0,
   staunched: Int = 0,
-}
-
-pub spec fn Spot.count(self, sort: Sort) -> Int {
-  if @patch is some(patch) { sort.among(patch.material.stuff, patch.drops) } else { 0 }
-}
-
-// The drops in the three places that a spot can move them between.
-pub spec fn count_around(spot: Spot, soup: Tally, room: Room, sort: Sort) -> Int {
-  spot.count(sort) + soup.count(sort) + room.count(sort)
-}
-
-pub spec fn Spot.is_tight(self) -> Bool {
-  @bore == 0 or (@patch is some(patch) and patch.seal() == 100)
-}
-
-// A patch that lodged during this tick doesn't count, since the hole may have dripped first.
-pub spec fn Spot.has_stayed_tight(self) -> Bool {
-  @bore == 0 or (@patch is some(patch) and patch.seal() == 100 and patch.age > 0)
-}
-
-pub spec fn Spot.has_only_gained(self, before: Spot) -> Bool {
-  identical(self, Spot { ..before, patch: @patch }) and match before.patch {
-    some(patch) => @holds(patch)
-    none => (@patch?.age else 0) == 0
-  }
-}
-
-// Whether this patch is on the tin, just as it is or with more drops added.
-pub spec fn Spot.holds(self, patch: Patch) -> Bool {
-  @patch is some(held)
-    and held.drops >= patch.drops
-    and held == Patch { ..patch, drops: held.drops }
 }
 
 pub fn Spot.conditions(self) -> Conditions {
@@ -154,6 +124,10 @@ pub fn Spot.wear(edit self, edit soup: Tally, edit room: Room) {
   claim every sort: Sort {
     count_around(self, soup, room, sort) == count_around(old self, old soup, old room, sort)
   }
+
+  // A patch comes off if it has failed, and otherwise stays, less a drop if it's running.
+  claim if old @patch is none { @patch is none }
+  claim if old @patch is some(young) { @patch == left_of(young.after((old self).conditions())) }
 
   before = @patch else return
   patch = before.after(@conditions())

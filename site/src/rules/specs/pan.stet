@@ -59,6 +59,25 @@ pub spec fn Pan.has_only_gained(self, before: Pan) -> Bool {
     and every index, spot in @spots { spot.has_only_gained(before.spots[index]) }
 }
 
+pub spec fn Pan.has_aged_from(self, before: Pan) -> Bool {
+  @spots.size == before.spots.size
+    and every index, spot in @spots { spot.has_aged_from(before.spots[index]) }
+}
+
+// `struck` is a spot that the punch has hit, which is left out.
+pub spec fn Pan.keeps_patches_of(self, before: Pan, struck: Size?) -> Bool {
+  @spots.size == before.spots.size and every index, spot in @spots {
+    struck == some(index) or spot.keeps_patch_of(before.spots[index])
+  }
+}
+
+pub spec fn Pan.keeps_or_betters_patches_of(self, before: Pan, stuff: Stuff) -> Bool {
+  @spots.size == before.spots.size and every index, spot in @spots {
+    spot.keeps_patch_of(before.spots[index])
+      or spot.has_replaced_patch_of(before.spots[index], stuff)
+  }
+}
+
 pub proof fn landing_takes_nothing(
   first: Pan,
   cooked: Pan,
