@@ -189,3 +189,19 @@ test "a mended pan loses nothing but steam" {
   ledger = kitchen.ledger()
   expect ledger.as_steam > 0 and ledger.in_pans == 1401 - ledger.as_steam
 }
+
+test "pitch melts off a pan that's over the fire, and holds on one that's below it" {
+  var kitchen = leaking_at([over_fire])
+  expect kitchen.hang_pan()
+  below = kitchen.pans[1].vessel
+  kitchen.punch(Point(below.at.x, below.floor()))
+  for _ in 0..4 {
+    kitchen.dab(:pitch, under_the_hole)
+    kitchen.dab(:pitch, Point(below.at.x, below.floor()))
+  }
+
+  expect kitchen.pans.map(pan => pan.open_holes()) == [0, 0]
+  kitchen.run(30)
+  expect kitchen.has_seen(:failed(:pitch, :heat))
+  expect kitchen.pans.map(pan => pan.open_holes()) == [1, 0]
+}

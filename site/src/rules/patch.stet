@@ -98,6 +98,10 @@ pub fn Patch.bears(self, tin: Conditions) -> Int {
 
 // Whether this cause is wearing the patch out now.
 pub fn Patch.suffers(self, cause: Cause, tin: Conditions) -> Bool {
+  // Pitch can't stand tin at 80°, and nothing can stand it at 250°.
+  claim if cause == :heat and @material == :pitch { result == (tin.heat >= 80) }
+  claim if cause == :heat and tin.heat >= 250 { result }
+
   match cause {
     :heat => tin.heat >= @material.spoils_at or @is_aflame()
     :wetness => tin.wetness >= soaking_wetness and @material.soaking > 0

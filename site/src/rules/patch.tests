@@ -66,3 +66,84 @@ test "a thicker patch bears more, and one over a wider hole bears less" {
   expect Patch { material: :dough, drops: 6 }.bears(mild) == 100
   expect dab(:dough).bears(Conditions { ..mild, bore: 2 }) == 64
 }
+
+const still = Conditions { heat: 20, wetness: 0, weight: 0 }
+
+test "each material lasts forever just below its heat, and only so many seconds at it" {
+  (material, heat, seconds) = each(
+    (Material.solder, 250, 2),
+    (Material.rivet, 150, 33),
+    (Material.pitch, 80, 5),
+    (Material.dough, 180, 55),
+    (Material.barley, 130, 41),
+    (Material.egg, 175, 33),
+    (Material.cheese, 240, 8),
+    (Material.sugar, 165, 13),
+  )
+  expect end_of(dab(material), Conditions { ..still, heat: heat - 1 }) is none
+  expect end_of(dab(material), Conditions { ..still, heat }) == some((:heat, seconds))
+}
+
+test "only dough, egg and sugar go soggy, and only on tin that's soaking" {
+  material = Material.all[each(0..Material.all.size)]
+  end: (Cause, Int)? = match material {
+    :dough => (:wetness, 20)
+    :egg => (:wetness, 16)
+    :sugar => (:wetness, 11)
+    else => none
+  }
+
+  expect end_of(dab(material), Conditions { ..still, wetness: 29 }) is none
+  expect end_of(dab(material), Conditions { ..still, wetness: 30 }) == end
+}
+
+test "each material bears just so much over a hole, and anything over sound tin" {
+  (material, when_raw, weight) = each(
+    (Material.solder, 500, 500),
+    (Material.rivet, 500, 500),
+    (Material.pitch, 120, 200),
+    (Material.dough, 80, 140),
+    (Material.barley, 160, 200),
+    (Material.egg, 100, 170),
+    (Material.cheese, 110, 110),
+    (Material.sugar, 150, 300),
+  )
+  hard = Patch { ..dab(material), set: complete }
+  expect dab(material).bears(still) == when_raw
+  expect end_of(hard, Conditions { ..still, weight }) is none
+  expect end_of(hard, Conditions { ..still, weight: weight + 1 }) == some((:weight, 166))
+  expect end_of(hard, Conditions { ..still, weight: 999, bore: 0 }) is none
+}
+
+test "each material sets in its own time, and seals only so well until then" {
+  (material, heat, ticks, raw_seal) = each(
+    (Material.solder, 20, 34, 100),
+    (Material.rivet, 20, 12, 90),
+    (Material.pitch, 20, 100, 100),
+    (Material.dough, 100, 334, 80),
+    (Material.barley, 20, 334, 30),
+    (Material.egg, 55, 143, 30),
+    (Material.cheese, 20, 50, 100),
+    (Material.sugar, 20, 67, 100),
+  )
+  tin = Conditions { ..still, heat, weight: 10 }
+  var patch = dab(material)
+  expect patch.seal() == raw_seal
+  expect heat == 20 or patch.after(Conditions { ..tin, heat: heat - 1 }).set == 0
+  for _ in 1..ticks { patch = patch.after(tin) }
+  expect not patch.is_set() and patch.after(tin).is_set()
+}
+
+test "solder, sugar and cheese need warm tin, and only solder needs it dry" {
+  material = Material.all[each(0..Material.all.size)]
+  heat = match material {
+    :solder | :sugar => 90
+    :cheese => 35
+    else => 0
+  }
+
+  tin = Conditions { ..still, heat, wetness: if material == :solder { 20 } else { 100 } }
+  expect refusal(material, tin) is none
+  expect heat == 0 or refusal(material, Conditions { ..tin, heat: heat - 1 }) == some(:too_cold)
+  expect Material.of(Stuff.from_name(material.name) else panic("no such stuff")) == some(material)
+}
