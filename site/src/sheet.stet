@@ -83,10 +83,10 @@ pub view Sheet() {
     ></canvas>
     <div aria-live="polite">
       if workshop.lunch is some(lunch) and lunch.verdict is some(verdict) {
-        <div class="speech" class.lengthy={verdict.words.size + verdict.aside.size > 100}>
+        <div class="speech" class.lengthy={verdict.words.size + verdict.aside.words.size > 100}>
           <small>"From the {workshop.kitchen.pans[lunch.pan].vessel.model.noun}"</small>
           <strong>"“{verdict.words}”"</strong>
-          <span>{verdict.aside}</span>
+          <span>{verdict.aside.words}</span>
         </div>
       }
     </div>

@@ -1,9 +1,9 @@
 // The customer, who waits on a very tall chair with his napkin already on.
+import ../rules/aside { Mood }
 import ../rules/lunch { Lunch }
 import ../rules/pan { Pan }
 import ../rules/point { Point }
 import ../rules/spoon { flavors }
-import ../rules/verdict { Mood }
 import ../rules/vessel { Vessel }
 import ./drops
 import ./ink { Pen, Shape }

@@ -26,7 +26,7 @@ pub fn draw(pen: Pen, kitchen: Kitchen, lunch: Lunch, gaze: Point) {
   for pan in kitchen.pans { pans.draw_chain(pen, pan.vessel) }
   ink.sketch(pen, beam, width: 1.4)
   tinker.draw_tinker(pen, kitchen.fire.at, gaze)
-  customer.draw_customer(pen, lunch.verdict?.mood else :waiting)
+  customer.draw_customer(pen, lunch.verdict?.aside.mood else :waiting)
   flames.draw_fire(pen, kitchen.fire, seconds)
   for pan in kitchen.pans {
     pans.draw_pan(pen, pan, seconds)

@@ -38,6 +38,8 @@ pub fn spoonful(soup: Tally) -> Tally {
 pub fn flavors(spoon: Tally) -> List<Stuff> {
   claim every stuff: Stuff { result.has(stuff) == (spoon.of(stuff) > 0) }
   claim every index in 1..result.size { spoon.of(result[index - 1]) >= spoon.of(result[index]) }
+  claim result.size == Stuff.all.count(stuff => spoon.of(stuff) > 0)
+  claim if result.first() is some(chief) { spoon.is_chiefly(chief) }
 
   Stuff.all.filter(stuff => spoon.of(stuff) > 0).sorted_by(stuff => -spoon.of(stuff))
 }

@@ -40,6 +40,10 @@ pub spec fn Tally.has_all_of(self, other: Tally) -> Bool {
   every stuff: Stuff { @of(stuff) >= other.of(stuff) }
 }
 
+pub spec fn Tally.is_chiefly(self, chief: Stuff) -> Bool {
+  @of(chief) > 0 and every stuff: Stuff { @of(chief) >= @of(stuff) }
+}
+
 pub fn Tally.liquid(self) -> Int {
   Stuff.all.sum(stuff => if stuff.is_liquid() { @of(stuff) } else { 0 })
 }

@@ -14,12 +14,12 @@ test "a mixed soup is named in order of plenty" {
     verdict_on([(:water, 100), (:leek, 200), (:saffron, 900), (:tomato, 1190), (:cinder, 10)])
   expect verdict.words == "Tomato. Much saffron. Some leek, water and burnt sugar."
   expect verdict.evidence == "11 tomato, 9 saffron, 2 leek, 1 water, 1 burnt sugar"
-  expect verdict.aside == "Has there been a fire?"
+  expect verdict.aside.words == "Has there been a fire?"
 }
 
 test "he notices how hot it is" {
-  expect verdict_on([(:leek, 50)]).mood == :pleased
-  expect verdict_on([(:leek, 50)], heat: 30.0).aside == "Stone cold."
+  expect verdict_on([(:leek, 50)]).aside.mood == :pleased
+  expect verdict_on([(:leek, 50)], heat: 30.0).aside.words == "Stone cold."
 }
 
 test "his words name just what's in the spoon, which is only empty if the pan is" (
