@@ -7,6 +7,9 @@ fn verdict_on(recipe: [(Stuff, Size)], heat: F64 = 90.0) -> Verdict {
 expect verdict_on([(:leek, 1400), (:rivet, 1)]).words == "Leek. Some rivet."
 expect verdict_on([(:leek, 1400), (:beet, 1)]).words == "Leek."
 expect verdict_on([(:leek, 2), (:solder, 9)]).words == "Solder. Some leek."
+expect verdict_on([(:leek, 16), (:beet, 8)]).words == "Leek. Some beet."
+expect verdict_on([(:leek, 15), (:beet, 8)]).words == "Leek. Much beet."
+expect verdict_on([(:beet, 9), (:leek, 9)]).words == "Leek. Much beet."
 expect verdict_on([]).words == "Spoon."
 
 test "a mixed soup is named in order of plenty" {

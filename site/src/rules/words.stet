@@ -5,6 +5,8 @@ pub fn capitalized(words: Str) -> Text {
 }
 
 pub fn listed(nouns: [Text]) -> Text {
+  claim every noun in nouns { result.contains(noun) }
+
   if nouns.size < 2 { return nouns.join("") }
   "{nouns[..nouns.size - 1].join(", ")} and {nouns[nouns.size - 1]}"
 }
