@@ -48,6 +48,27 @@ test "he goes on to each pan that has soup in it, and the notebook keeps what he
     == ["“Leek", "“Blue cabbage"]
 }
 
+test "each verdict is said of its own pan, and written under it, with an empty pan between" {
+  set_time_limit(2m)
+  tab = open_workshop()
+  for hole in 1..=4 {
+    for item in ["Rag", "Blowlamp", "Solder"] {
+      tab.click(item)
+      tab.click(css(".hole:nth-of-type({hole})"))
+    }
+  }
+
+  wait(3s)
+  for _ in 0..2 { tab.click("Hang a pan") }
+  tap_with(tab, "Tomato", 450.0, 660.0)
+  tab.click("Ring for lunch")
+  wait(8s)
+  expect tab.texts(css(".speech > *"))
+    == ["From the skillet", "“Tomato.”", "Cold. I shall call it gazpacho."]
+  expect tab.texts(css(".pan h3, blockquote i")).map(text => Text(text.cut('.').0.cut(':').0))
+    == ["Saucepan", "“Leek", "Milk pan", "Skillet", "“Tomato"]
+}
+
 test "the bell ends a pause, and ringing twice doesn't send the spoon back" {
   set_time_limit(2m)
   tab = open_workshop()

@@ -15,10 +15,35 @@ pub type Lunch {
   heat: F64 = 0.0,
   ticks: Int = 0,
 }
+  // He speaks once the spoon is at his mouth, and what he says is his verdict on that spoon.
+  claim (@verdict is not none) == (@ticks >= 2 * ticks_to_reach)
+  claim if @verdict is some(verdict) { verdict == taste(@spoon, @heat) }
 
-pub fn Lunch.new() -> Lunch { Lunch {} }
+pub fn Lunch.new() -> Lunch {
+  claim result.pan == 0 and result.ticks == 0
+
+  Lunch {}
+}
 
 pub fn Lunch.advance(edit self, pans: [Pan]) {
+  // He fills his spoon once at each pan, from that pan's soup as it is at that moment.
+  claim if @ticks == ticks_to_reach {
+    @spoon == spoonful(pans[@pan].soup) and identical(@heat, pans[@pan].heat)
+  }
+
+  claim if @ticks > ticks_to_reach { @spoon == old @spoon and identical(@heat, old @heat) }
+  claim @ticks == if @pan == old @pan { old @ticks + 1 } else { 0 }
+
+  // When he has had his say, he goes on to the next pan that has anything in it, if there is one.
+  spec has_spoken = old @ticks + 1 == 2 * ticks_to_reach + ticks_to_speak
+  claim if @pan != old @pan {
+    has_spoken and @pan > old @pan and pans[@pan].soup.total() > 0
+  }
+
+  claim every later in old @pan + 1..pans.size {
+    if has_spoken and pans[later].soup.total() > 0 { old @pan < @pan <= later }
+  }
+
   @ticks += 1
   if @ticks == ticks_to_reach {
     @spoon = spoonful(pans[@pan].soup)
@@ -31,7 +56,12 @@ pub fn Lunch.advance(edit self, pans: [Pan]) {
   }
 }
 
-pub fn Lunch.is_over(self) -> Bool { @ticks >= 2 * ticks_to_reach + ticks_to_linger }
+pub fn Lunch.is_over(self) -> Bool {
+  // Lunch doesn't end before he has looked for another pan.
+  claim if result { @ticks >= 2 * ticks_to_reach + ticks_to_speak }
+
+  @ticks >= 2 * ticks_to_reach + ticks_to_linger
+}
 
 // Where the spoon is: 0 in his fist, 1 in the pan and 2 at his mouth.
 pub fn Lunch.journey(self) -> F64 { min(F64(@ticks) / F64(ticks_to_reach), 2.0) }
