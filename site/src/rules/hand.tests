@@ -37,6 +37,33 @@ test "the tongs carry what they took hold of, until they're lifted" {
   expect kitchen.fire.at == Point(190.0, 690.0)
 }
 
+test "the tongs move the pan that they took hold of, and no other" {
+  var kitchen = Kitchen(jobs[0])
+  expect kitchen.hang_pan()
+  var hand = Hand(:tongs, kitchen.pans[1].vessel.at + Point(0.0, 50.0))
+  hand.press_down(edit kitchen)
+  hand.move_to(bare_paper, edit kitchen)
+  expect kitchen.pans.map(pan => pan.vessel.at) == [Point(450.0, 150.0), Point(200.0, 650.0)]
+}
+
+test "a touch of the blowlamp lets solder take, and a long blast melts it" {
+  var kitchen = Kitchen(jobs[0])
+  var hand = Hand(:blowlamp, kitchen.pans[0].spots[5].face())
+  hand.press_down(edit kitchen)
+  wait(20, edit hand, edit kitchen)
+  kitchen.dab(:solder, hand.at)
+  expect kitchen.pans[0].open_holes() == 3
+  wait(5 * 60, edit hand, edit kitchen)
+  expect kitchen.take_reports().any(report => report.what == :failed(:solder, :heat))
+}
+
+test "the bellows keep the fire roaring while they're held" {
+  var kitchen = Kitchen(jobs[0]), hand = Hand(:bellows, bare_paper)
+  hand.press_down(edit kitchen)
+  wait(10 * 60, edit hand, edit kitchen)
+  expect kitchen.fire.strength > 1.3
+}
+
 // Most of these places are on or near a pan.
 type Step = Int where 0 <= it <= 20
 type Move = pick_up(Item) | go(across: Step, down: Step) | press | lift | hang

@@ -144,6 +144,15 @@ fn deliver(drop: Drop, fate: Fate, edit pans: List<Pan>, edit fire: Fire, edit r
   claim pans.size == old pans.size
   claim every index, pan in pans { pan.has_only_gained(old pans[index]) }
 
+  // The drop goes where its fate says.
+  claim match fate {
+    :falling(next) => room.has_let_fall(drop.stuff, next.at, old room)
+    :through_flame(_) => identical(pans, old pans) and room.paper == old room.paper
+    :into_soup(index) => pans[index].soup.of(drop.stuff) > old pans[index].soup.of(drop.stuff)
+    :onto_tin(tin) => pans[tin.pan].count(:everything) > old pans[tin.pan].count(:everything)
+    :onto_paper(_) => room.paper.of(drop.stuff) > old room.paper.of(drop.stuff)
+  }
+
   match fate {
     :falling(motion) => room.let_fall(Drop { ..drop, motion })
     :through_flame(motion) => pass_through_flame(Drop { ..drop, motion }, edit fire, edit room)

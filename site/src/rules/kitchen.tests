@@ -205,3 +205,55 @@ test "pitch melts off a pan that's over the fire, and holds on one that's below 
   expect kitchen.has_seen(:failed(:pitch, :heat))
   expect kitchen.pans.map(pan => pan.open_holes()) == [1, 0]
 }
+
+// All five pans, with nothing in any of them.
+fn fully_hung() -> Kitchen {
+  var kitchen = Kitchen(Job { recipe: [], holes: [] })
+  while kitchen.hang_pan() {}
+  kitchen
+}
+
+test "what falls into a pan joins that pan's soup, and no other" {
+  index = each(0..5)
+  var kitchen = fully_hung()
+  for stuff in [Stuff.tomato, :rivet] { kitchen.pour(stuff, kitchen.pans[index].vessel.at) }
+  kitchen.run(2)
+  expect kitchen.pans[index].soup == Tally.from([(:tomato, 1), (:rivet, 1)])
+}
+
+test "any pan can be punched, and then mended with the rag, the blowlamp and solder" {
+  index = each(0..5)
+  var kitchen = fully_hung()
+  hole = kitchen.pans[index].spots[9].face()
+  kitchen.punch(hole)
+  kitchen.torch(hole, 80.0)
+  kitchen.dab(:water, hole)
+  kitchen.dab(:solder, hole)
+  expect kitchen.pans[index].open_holes() == 1
+  kitchen.wipe(hole)
+  kitchen.dab(:solder, hole)
+  expect kitchen.pans[index].open_holes() == 0
+}
+
+test "barley passes over a hole that's mended, for one that still leaks" {
+  var kitchen = leaking_at([over_fire, 18])
+  kitchen.torch(under_the_hole, 100.0)
+  kitchen.dab(:solder, under_the_hole)
+  kitchen.pour(:barley, Point(420.0, 250.0))
+  kitchen.run(3)
+  expect kitchen.pans[0].spots[18].patch?.material == some(:barley)
+}
+
+test "a dab of water on the fire dampens it, and a strong fire steams more than a weak one" {
+  var roaring = leaking_at([]), plain = leaking_at([])
+  for _ in 0..200 {
+    roaring.fan(1.0)
+    roaring.dab(:water, Point(450.0, 400.0))
+    plain.dab(:water, Point(450.0, 400.0))
+    roaring.advance()
+    plain.advance()
+  }
+
+  expect plain.fire.strength < 0.1 and plain.room.steam.of(:water) < 40
+  expect roaring.room.steam.of(:water) > 150
+}

@@ -96,3 +96,11 @@ test "the punch knocks a patch into the soup before it widens the hole" {
   for _ in 0..5 { pan.punch(15) }
   expect pan.spots[15].bore == 3
 }
+
+test "a pan's tin, with its holes, moves with it" {
+  var pan = saucepan([])
+  pan.punch(15)
+  before = copy pan.spots
+  pan.move_to(pan.vessel.at + Point(30.0, 70.0))
+  expect pan.spots == before.map(spot => Spot { ..spot, at: spot.at + Point(30.0, 70.0) })
+}

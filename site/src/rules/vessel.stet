@@ -106,3 +106,15 @@ pub fn Vessel.spot(self, index: Int) -> Spot {
 pub fn Vessel.spot_under(self, x: F64) -> Size {
   @model.down + ((x - @left()) / spot_width).floor().to_int_clamped(0, @model.across - 1)
 }
+
+test "pans need a gap of 30 beside them, and of 58 above and below" {
+  (touching, outward, gap) = each(
+    (Point(130.0, 0.0), Point(1.0, 0.0), 30.0),
+    (Point(-130.0, 0.0), Point(-1.0, 0.0), 30.0),
+    (Point(0.0, 100.0), Point(0.0, 1.0), 58.0),
+    (Point(0.0, -80.0), Point(0.0, -1.0), 58.0),
+  )
+  mug = Vessel { model: :mug, at: Point {} }
+  expect mug.crowds(Vessel { model: :basin, at: touching + outward * (gap - 1.0) })
+  expect not mug.crowds(Vessel { model: :basin, at: touching + outward * gap })
+}
