@@ -39,6 +39,8 @@ test "drips dampen the flame, which never quite goes out, and then recovers" {
 test "the flame warms what's above it, and nothing that's below or far off" {
   fire = Fire { at: Point(450.0, 400.0) }
   expect fire.warmth_at(Point(565.0, 300.0)) == 0.75
+  expect fire.warmth_at(Point(450.0, 200.0)) == 0.5
+  expect fire.warmth_at(Point(450.0, 100.0)) == 0.0
   expect fire.warmth_at(Point(450.0, 410.0)) == 0.0
   expect fire.warmth_at(Point(700.0, 300.0)) == 0.0
 }

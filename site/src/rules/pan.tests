@@ -104,3 +104,35 @@ test "a pan's tin, with its holes, moves with it" {
   pan.move_to(pan.vessel.at + Point(30.0, 70.0))
   expect pan.spots == before.map(spot => Spot { ..spot, at: spot.at + Point(30.0, 70.0) })
 }
+
+test "a soup gets no hotter than boiling, and its tin is hottest where it's nearest the fire" {
+  var pan = saucepan([(:leek, 1700)])
+  _ = cook_for(30, edit pan, good_fire)
+  expect pan.heat == 100.0
+
+  // Boiling soup keeps tin at 80°, and the flame adds 110° times its warmth there.
+  expect [pan.spots[4], pan.spots[8], pan.spots[15]].map(spot => spot.conditions().heat)
+    == [117, 143, 189]
+}
+
+test "a drop takes its soup's heat with it, through a hole or over the rim" {
+  var upper = saucepan([(:leek, 1801)]), lower = saucepan([(:beet, 3)])
+  upper.heat = 100.0
+  upper.punch(15)
+  drops = cook_for(1, edit upper, good_fire).falling
+  expect drops[0].motion.at.y == 140.0 and drops.any(drop => drop.motion.at.y > 300.0)
+  expect drops.all(drop => drop.heat == 100.0)
+  lower.stir_in(drops[0])
+  expect lower.heat == 40.0
+}
+
+test "the rag holds a drip back for five seconds, unless the hole is punched again" {
+  var pan = saucepan([(:leek, 900)])
+  pan.punch(15)
+  pan.wipe(15)
+  var punched = copy pan
+  punched.punch(15)
+  expect cook_for(1, edit punched, distant_fire).falling.size > 0
+  expect cook_for(5, edit pan, distant_fire).falling.is_empty()
+  expect cook_for(1, edit pan, distant_fire).falling.size > 0
+}

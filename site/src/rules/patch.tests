@@ -44,6 +44,8 @@ test "warm cheese sags for half a minute, longer under less soup, and cold chees
   expect end_of(dab(:cheese), over_the_flame) == some((:weight, 33))
   expect end_of(dab(:cheese), mild) == some((:weight, 55))
   expect end_of(dab(:cheese), cold_and_wet) is none
+  expect end_of(dab(:cheese), Conditions { ..mild, heat: 50 }) == some((:weight, 55))
+  expect end_of(dab(:cheese), Conditions { ..mild, heat: 49 }) is none
 }
 
 test "sugar seals until it catches fire, and then burns on unless it's wetted" {

@@ -30,6 +30,9 @@ pub fn spoonful(soup: Tally) -> Tally {
     }
   }
 
+  // A soup that fits in the spoon is tasted whole.
+  claim every stuff: Stuff { soup.total() > 24 or result.of(stuff) == soup.of(stuff) }
+
   total = soup.total()
   Tally.filled_by(stuff => share_of(stuff, soup.of(stuff), total))
 }

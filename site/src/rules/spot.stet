@@ -36,6 +36,11 @@ pub data Spot {
 }
 
 pub fn Spot.conditions(self) -> Conditions {
+  // A patch feels its own spot, in whole numbers.
+  claim result.weight == @weight and result.bore == @bore
+  claim if 0.0 <= @heat <= 500.0 { @heat.to_int() == some(Int(result.heat)) }
+  claim if 0.0 <= @wetness <= 100.0 { @wetness.to_int() == some(Int(result.wetness)) }
+
   Conditions {
     heat: @heat.to_int_clamped(0, 999),
     wetness: @wetness.to_int_clamped(0, 100),

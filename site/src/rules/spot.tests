@@ -74,3 +74,66 @@ test "a smear of egg that runs off hot tin doesn't blame the cold" {
   trial.run(2)
   expect trial.room.reports.map(report => report.what) == [:ran_off]
 }
+
+test "tin is warmed by the flame and the soup, and cooled by soup behind it and by wetness" {
+  (warmth, soup_heat, depth, wetness, heat) = each(
+    (0.0, 20.0, 50.0, 100.0, 20.0),
+    (0.0, 100.0, 50.0, 0.0, 80.0),
+    (1.0, 100.0, 50.0, 0.0, 190.0),
+    (1.0, 100.0, 50.0, 100.0, 160.0),
+    (1.0, 100.0, -5.0, 0.0, 340.0),
+  )
+  var spot = bench().spot
+  for _ in 0..20 * 60 {
+    spot.wetness = wetness
+    spot.weather(warmth, soup_heat, depth)
+  }
+
+  expect spot.heat.is_near(heat, 0.01)
+}
+
+test "wet tin dries slowly in the cold, sooner over the flame, and at once under the blowlamp" {
+  (warmth, soup_heat, degrees, seconds) =
+    each((0.0, 20.0, 0.0, 14), (1.0, 100.0, 0.0, 5), (0.0, 20.0, 100.0, 0))
+  var spot = Spot { ..bench(heat: 20.0).spot, wetness: 100.0 }, ticks = 0
+  spot.torch(degrees)
+  while spot.wetness > 0.0 and ticks < 60 * 60 {
+    spot.weather(warmth, soup_heat, 50.0)
+    ticks += 1
+  }
+
+  expect ticks / 60 == seconds
+}
+
+test "a wider hole drips faster, and a rivet stops nine drips in ten" {
+  (bore, drips) = each((1, 33), (2, 67), (3, 101))
+  var trial = bench()
+  trial.spot.bore = bore
+  var riveted = copy trial
+  expect riveted.dab(:rivet) is none
+  trial.run(10)
+  riveted.run(10)
+  expect (trial.room.falling.size, riveted.room.falling.size) == (drips, drips / 10)
+}
+
+test "a plug that bursts joins the soup, and any other patch falls off" {
+  material = Material.all[each(0..Material.all.size)]
+  var trial = bench(weight: 999, heat: 20.0)
+  trial.spot.patch = Patch { material, drops: 3, strain: 9_999 }
+  trial.spot.wear(edit trial.soup, edit trial.room)
+  expect trial.room.reports.map(report => report.what) == [:failed(material, :weight)]
+  expect (trial.soup.of(material.stuff), trial.room.falling.size)
+    == if material is :rivet | :barley { (3, 0) } else { (0, 3) }
+}
+
+test "solder can take the place of a weeping rivet" {
+  var trial = bench()
+  for material in [Material.rivet, :solder] { expect trial.dab(material) is none }
+  expect trial.spot.opening() == 0 and trial.soup.of(:rivet) == 1
+}
+
+test "solder that doesn't take skitters along the floor, where dough just drops" (number: u16) {
+  (solder, dough) = (bench().spot.crumb(:solder, number), bench().spot.crumb(:dough, number))
+  expect F64(solder.motion.skitter) * solder.motion.velocity.x.abs() >= 36.0
+  expect dough.motion.skitter == 0
+}
