@@ -30,8 +30,6 @@ pub fn place_for(model: Model, pans: [Pan], fire: Point) -> Vessel? {
     invariant every vessel in places { is_free_for(model, vessel, pans, fire) }
 
     for across in -40..=40 {
-      invariant every vessel in places { is_free_for(model, vessel, pans, fire) }
-
       place =
         Vessel { model, at: leak }.hung_at(Point(leak.x + F64(across) * 20.0, F64(down) * 10.0))
       if has_room(place, pans, fire) { places.push(place) }

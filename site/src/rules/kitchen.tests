@@ -257,3 +257,29 @@ test "a dab of water on the fire dampens it, and a strong fire steams more than 
   expect plain.fire.strength < 0.1 and plain.room.steam.of(:water) < 40
   expect roaring.room.steam.of(:water) > 150
 }
+
+type PanNumber = Int where 0 <= it < 5
+type Handling = fill(PanNumber, Stuff) | carry(PanNumber, across: Step, down: Step) | wait
+
+test "however sound pans are carried about, a shallow soup loses nothing but steam" (
+  handlings: List<Handling>,
+) {
+  var kitchen = fully_hung(), model = List.filled(5, Tally())
+  for handling in handlings {
+    match handling {
+      // A pan that was over half full could rightly slop.
+      :fill(index, stuff) => if model[index].total() < 80 {
+        kitchen.pour(stuff, kitchen.pans[index].vessel.at + Point(0.0, 5.0))
+        model[index].add(stuff, 1)
+      }
+      :carry(index, across, down) => kitchen.move_pan(index, Point(F64(across), F64(down)) * 10.0)
+      :wait => kitchen.advance()
+    }
+  }
+
+  kitchen.run(1)
+  for stuff in Stuff.all {
+    lost = List.filled_by(5, index => model[index].of(stuff) - kitchen.pans[index].soup.of(stuff))
+    expect lost.all(drops => drops >= 0) and lost.sum() == kitchen.room.steam.of(stuff)
+  }
+}
