@@ -94,8 +94,13 @@ fn Pan.weather_tin(edit self, fire: Fire, edit room: Room) {
   claim (old room.falling).is_prefix_of(room.falling)
 
   surface = @surface()
+  spec var open_hole: Int? = none
   for index in 0..@spots.size {
-    invariant @soup.has_all_of(old @soup) or any done in 0..index { not @spots[done].is_tight() }
+    invariant match open_hole {
+      some(hole) => 0 <= hole < index and not @spots[hole].is_tight()
+      none => @soup.has_all_of(old @soup)
+    }
+
     invariant (old room.falling).is_prefix_of(room.falling)
     invariant every later in index..@spots.size { identical(@spots[later], old @spots[later]) }
     invariant every done in 0..index { @spots[done].has_aged_from(old @spots[done]) }
@@ -104,6 +109,7 @@ fn Pan.weather_tin(edit self, fire: Fire, edit room: Room) {
     spot.weather(fire.warmth_at(spot.at), @heat, spot.at.y - surface)
     spot.wear(edit @soup, edit room)
     spot.leak(@heat, edit @soup, edit room)
+    spec open_hole = if spot.is_tight() { open_hole } else { some(index) }
   }
 }
 
@@ -177,7 +183,7 @@ pub fn Pan.dab(edit self, index: Size, stuff: Stuff, number: Int, edit room: Roo
   edit spot = @spots[index]
   if Material.of(stuff) is some(material) {
     is_more_of_the_same = spot.patch?.material == some(material)
-    reason = spot.stick(material, true, edit @soup) else {
+    reason = spot.stick(material, true, edit @soup, edit room) else {
       if not is_more_of_the_same { room.report(:stuck(material), spot.face()) }
       return
     }
@@ -201,7 +207,7 @@ pub fn Pan.settle(edit self, index: Size, stuff: Stuff, edit room: Room) {
   edit spot = @spots[index]
   if spot.bore > 0 and Material.of(stuff) is some(material) {
     was_bare = spot.patch is none
-    if spot.stick(material, false, edit @soup) is none {
+    if spot.stick(material, false, edit @soup, edit room) is none {
       if was_bare { room.report(:stuck(material), spot.face()) }
       return
     }

@@ -81,12 +81,18 @@ pub fn Spot.torch(edit self, degrees: F64) {
   @wetness = max(@wetness - degrees, 0.0)
 }
 
-// Tries to stick one drop on. From outside, it pushes a patch that's no stronger into the soup.
-pub fn Spot.stick(edit self, material: Material, is_outside: Bool, edit soup: Tally) -> Refusal? {
+// Tries to stick one drop on. From outside, it takes the place of a patch that's no stronger, which
+// is pushed through the hole into the soup, or falls off if there's no hole.
+pub fn Spot.stick(
+  edit self,
+  material: Material,
+  is_outside: Bool,
+  edit soup: Tally,
+  edit room: Room,
+) -> Refusal? {
   claim every sort: Sort {
-    @count(sort) + soup.count(sort)
-      == (old self).count(sort)
-        + (old soup).count(sort)
+    count_around(self, soup, room, sort)
+      == count_around(old self, old soup, old room, sort)
         + if result is none { sort.among(material.stuff, 1) } else { 0 }
   }
 
@@ -94,6 +100,9 @@ pub fn Spot.stick(edit self, material: Material, is_outside: Bool, edit soup: Ta
   claim if material == :solder and result is none {
     (old self).conditions().wetness <= 20 and (is_outside or old @weight == 0)
   }
+
+  // Nothing gets into the soup through sound tin.
+  claim if @bore == 0 { identical(soup, old soup) }
 
   var tin = @conditions()
   if not is_outside and @weight > 0 { tin.wetness = 100 }
@@ -106,7 +115,7 @@ pub fn Spot.stick(edit self, material: Material, is_outside: Bool, edit soup: Ta
     }
 
     if not is_outside or not material.can_replace(patch.material) { return :crowded }
-    soup.add(patch.material.stuff, patch.drops)
+    if @bore > 0 { @knock_in(edit soup) } else { @shed(edit room) }
   }
 
   @patch = Patch { material }
@@ -134,6 +143,9 @@ pub fn Spot.wear(edit self, edit soup: Tally, edit room: Room) {
   claim if old @patch is none { @patch is none }
   claim if old @patch is some(young) { @patch == left_of(young.after((old self).conditions())) }
 
+  // Nothing gets into the soup through sound tin.
+  claim if @bore == 0 { identical(soup, old soup) }
+
   before = @patch else return
   patch = before.after(@conditions())
   @patch = patch
@@ -155,7 +167,7 @@ pub fn Spot.wear(edit self, edit soup: Tally, edit room: Room) {
   }
 }
 
-// Plugs and burnt sugar end up in the soup, and other patches fall off.
+// Over a hole, plugs and burnt sugar end up in the soup, and other patches fall off.
 fn Spot.give_way(edit self, cause: Cause, edit soup: Tally, edit room: Room) {
   claim every sort: Sort {
     count_around(self, soup, room, sort) == count_around(old self, old soup, old room, sort)
@@ -163,14 +175,24 @@ fn Spot.give_way(edit self, cause: Cause, edit soup: Tally, edit room: Room) {
 
   patch = @patch else return
   room.report(:failed(patch.material, cause), @face())
-  if patch.material.is_plug() or patch.is_aflame() { return @knock_in(edit soup) }
+  goes_in = @bore > 0 and (patch.material.is_plug() or patch.is_aflame())
+  if goes_in { @knock_in(edit soup) } else { @shed(edit room) }
+}
+
+// Lets the patch, if there is one, fall off the outside.
+fn Spot.shed(edit self, edit room: Room) {
+  claim every sort: Sort {
+    @count(sort) + room.count(sort) == (old self).count(sort) + (old room).count(sort)
+  }
+
+  patch = @patch else return
   @patch = none
   for number in 0..patch.drops {
     invariant every sort: Sort {
-      room.count(sort) == (old room).count(sort) + sort.among(patch.material.stuff, number)
+      room.count(sort) == (old room).count(sort) + sort.among(patch.remains(), number)
     }
 
-    var crumb = @crumb(patch.material.stuff, room.tick + number)
+    var crumb = @crumb(patch.remains(), room.tick + number)
     crumb.motion.at.y += patch.sag()
     room.let_fall(crumb)
   }

@@ -11,7 +11,9 @@ fn Bench.run(edit self, seconds: Int) {
   }
 }
 
-fn Bench.dab(edit self, material: Material) -> Refusal? { @spot.stick(material, true, edit @soup) }
+fn Bench.dab(edit self, material: Material) -> Refusal? {
+  @spot.stick(material, true, edit @soup, edit @room)
+}
 
 test "deeper soup drips faster" {
   (weight, drips) = each((121, 33), (16, 15), (0, 0))
@@ -64,8 +66,8 @@ test "egg runs right off cold tin" {
 
 test "solder that sinks to a hole doesn't take, though the outside is hot and dry" {
   var trial = bench()
-  expect trial.spot.stick(:solder, false, edit trial.soup) == some(:too_wet)
-  expect trial.spot.stick(:barley, false, edit trial.soup) is none
+  expect trial.spot.stick(:solder, false, edit trial.soup, edit trial.room) == some(:too_wet)
+  expect trial.spot.stick(:barley, false, edit trial.soup, edit trial.room) is none
 }
 
 test "a smear of egg that runs off hot tin doesn't blame the cold" {
@@ -136,4 +138,13 @@ test "solder that doesn't take skitters along the floor, where dough just drops"
   (solder, dough) = (bench().spot.crumb(:solder, number), bench().spot.crumb(:dough, number))
   expect F64(solder.motion.skitter) * solder.motion.velocity.x.abs() >= 36.0
   expect dough.motion.skitter == 0
+}
+
+test "on sound tin, a patch that's replaced or burnt falls off, and can't reach the soup" {
+  var trial = bench(heat: 190.0)
+  trial.spot.bore = 0
+  for material in [Material.dough, :dough, :sugar] { expect trial.dab(material) is none }
+  trial.run(14)
+  expect trial.room.falling.map(drop => drop.stuff) == [:dough, :dough, :cinder]
+  expect trial.soup == bench().soup
 }
