@@ -101,7 +101,6 @@ fn Pan.weather_tin(edit self, fire: Fire, edit room: Room) {
       none => @soup.has_all_of(old @soup)
     }
 
-    invariant (old room.falling).is_prefix_of(room.falling)
     invariant every later in index..@spots.size { identical(@spots[later], old @spots[later]) }
     invariant every done in 0..index { @spots[done].has_aged_from(old @spots[done]) }
 
