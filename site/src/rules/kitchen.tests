@@ -283,3 +283,32 @@ test "however sound pans are carried about, a shallow soup loses nothing but ste
     expect lost.all(drops => drops >= 0) and lost.sum() == kitchen.room.steam.of(stuff)
   }
 }
+
+const in_the_soup = Point { x: 420.0, y: 280.0 }
+
+test "what's dropped in the soup above a soldered hole stays in, and leaves the mend alone" {
+  stuff = each(Stuff.barley, Stuff.rivet)
+  var kitchen = leaking_at([over_fire])
+  kitchen.torch(under_the_hole, 100.0)
+  kitchen.dab(:solder, under_the_hole)
+  for _ in 0..20 { kitchen.pour(stuff, in_the_soup) }
+  kitchen.run(3)
+  expect (kitchen.pans[0].soup.of(stuff), kitchen.pans[0].open_holes()) == (20, 0)
+}
+
+test "solder takes on either edge of a dried hole, but not from the soup above it" {
+  (at, leaks) = each((under_the_hole, 0), (Point(424.0, 302.0), 0), (in_the_soup, 1))
+  var kitchen = leaking_at([over_fire])
+  kitchen.run(2)
+  kitchen.wipe(under_the_hole)
+  kitchen.dab(:solder, at)
+  kitchen.run(2)
+  expect (kitchen.pans[0].open_holes(), kitchen.pans[0].soup.of(:solder)) == (leaks, leaks)
+}
+
+test "what's poured into a pan's mouth goes in, even beside a hole at the rim" {
+  var kitchen = leaking_at([0])
+  for _ in 0..20 { kitchen.pour(:tomato, Point(320.0, 145.0)) }
+  kitchen.run(1)
+  expect kitchen.pans[0].soup.of(:tomato) == 20
+}
