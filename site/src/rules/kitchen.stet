@@ -185,8 +185,7 @@ pub fn Kitchen.pour(edit self, stuff: Stuff, at: Point) {
     @poured.count(sort) == (old @poured).count(sort) + sort.among(stuff, 1)
   }
 
-  // What's let go inside a sound pan starts its fall inside it.
-  claim if (old self).is_in_a_sound_pan(at) { @room.has_let_fall(stuff, at, old @room) }
+  claim @has_kept_inside(stuff, at, old self)
   claim every index, pan in old @pans { @pans[index].keeps_or_betters_patches_of(pan, stuff) }
 
   number = @poured.total()
@@ -220,7 +219,7 @@ pub fn Kitchen.dab(edit self, stuff: Stuff, at: Point) {
     @poured.count(sort) == (old @poured).count(sort) + sort.among(stuff, 1)
   }
 
-  claim if (old self).is_in_a_sound_pan(at) { @room.has_let_fall(stuff, at, old @room) }
+  claim @has_kept_inside(stuff, at, old self)
   claim every index, pan in old @pans { @pans[index].keeps_or_betters_patches_of(pan, stuff) }
 
   if @is_in_a_pan(at) or aim.touched(@pans, at) is not none or @fire.is_around(at) {
@@ -233,8 +232,14 @@ pub fn Kitchen.dab(edit self, stuff: Stuff, at: Point) {
 
 fn Kitchen.is_in_a_pan(self, at: Point) -> Bool { @pans.any(pan => pan.vessel.contains(at)) }
 
-spec fn Kitchen.is_in_a_sound_pan(self, at: Point) -> Bool {
-  @is_in_a_pan(at) and every pan in @pans { pan.is_sound() or not pan.vessel.contains(at) }
+// Unless the hand is right on a hole, what it lets go in a pan starts its fall there, and what it
+// lets go in a pan or over its mouth does nothing to that pan's tin.
+spec fn Kitchen.has_kept_inside(self, stuff: Stuff, at: Point, before: Kitchen) -> Bool {
+  if any pan in before.pans { pan.has_hole_at(at) } { return true }
+  (not before.is_in_a_pan(at) or @room.has_let_fall(stuff, at, before.room))
+    and every index, pan in before.pans {
+      not pan.vessel.encloses(at) or identical(@pans[index], pan)
+    }
 }
 
 pub fn Kitchen.punch(edit self, at: Point) {

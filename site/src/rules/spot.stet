@@ -15,6 +15,9 @@ pub const drop_volume = 230.0
 const ticks_in_a_spell = 270
 const staunched_ticks = 300
 
+// This takes in the whole of a hole as it's drawn, from one side of the tin to the other.
+const hole_radius = 13.0
+
 pub table Side | outward: Point {
   left         | Point { x: -1.0, y: 0.0 }
   floor        | Point { x: 0.0, y: 1.0 }
@@ -51,6 +54,10 @@ pub fn Spot.conditions(self) -> Conditions {
 
 // A point just outside the tin.
 pub fn Spot.face(self) -> Point { @at + @side.outward * 9.0 }
+
+pub fn Spot.has_hole_at(self, point: Point) -> Bool {
+  @bore > 0 and @at.distance_to(point) < hole_radius
+}
 
 // How much of a hole is left open, from 0 to 100.
 pub fn Spot.opening(self) -> Int {

@@ -8,8 +8,9 @@ pub spec fn Pan.count(self, sort: Sort) -> Int {
 
 pub spec fn Pan.count_with(self, room: Room, sort: Sort) -> Int { @count(sort) + room.count(sort) }
 
-pub spec fn Pan.is_sound(self) -> Bool {
-  every spot in @spots { spot.bore == 0 }
+// Whether a point that's inside it is right on one of its holes.
+pub spec fn Pan.has_hole_at(self, point: Point) -> Bool {
+  @vessel.contains(point) and any spot in @spots { spot.has_hole_at(point) }
 }
 
 pub spec fn Pan.is_tight(self) -> Bool {
