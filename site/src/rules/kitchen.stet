@@ -198,13 +198,13 @@ pub fn Kitchen.pour(edit self, stuff: Stuff, at: Point) {
   }
 }
 
-// The tin that a drop would land on. From inside a pan, only a solid can reach that, and only at a
-// hole, since whatever doesn't stick there falls off the outside.
+// The tin that a drop would land on. From the soup's side, only a solid can reach that, and only
+// right on a hole, since whatever doesn't stick there falls off the outside.
 pub fn Kitchen.tin_for(self, stuff: Stuff, at: Point) -> aim.Place? {
   place = try aim.touched(@pans, at)
-  if not @is_in_a_pan(at) { return place }
   pan = @pans[place.pan]
-  is_at_its_hole = pan.vessel.contains(at) and pan.spots[place.spot].bore > 0
+  if not @is_in_a_pan(at) and not pan.vessel.is_open_to(at) { return place }
+  is_at_its_hole = pan.vessel.contains(at) and pan.spots[place.spot].has_hole_at(at)
   if is_at_its_hole and not stuff.is_liquid() { place } else { none }
 }
 
