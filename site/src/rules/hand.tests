@@ -1,4 +1,4 @@
-import ./job { jobs }
+import ./job { Job, jobs }
 
 const bare_paper = Point { x: 200.0, y: 700.0 }
 
@@ -44,6 +44,29 @@ test "the tongs move the pan that they took hold of, and no other" {
   hand.press_down(edit kitchen)
   hand.move_to(bare_paper, edit kitchen)
   expect kitchen.pans.map(pan => pan.vessel.at) == [Point(450.0, 150.0), Point(200.0, 650.0)]
+}
+
+test "the tongs can lift the saucepan by its middle" {
+  var kitchen = Kitchen(jobs[0]), hand = Hand(:tongs, Point(450.0, 200.0))
+  hand.press_down(edit kitchen)
+  hand.move_to(Point(470.0, 200.0), edit kitchen)
+  expect kitchen.pans[0].vessel.at == Point(470.0, 150.0)
+}
+
+// Five sound pans. The milk pan is close under the saucepan, and the fire is close beside it.
+fn crowded_kitchen() -> Kitchen {
+  var kitchen = Kitchen(Job { recipe: [], holes: [] })
+  kitchen.move_fire(Point(628.0, 420.0))
+  expect kitchen.hang_pan()
+  kitchen.move_pan(1, Point(450.0, 368.0))
+  while kitchen.hang_pan() {}
+  kitchen
+}
+
+test "the punch that's inside the milk pan doesn't hole the saucepan above it" {
+  var kitchen = crowded_kitchen(), hand = Hand(:punch, Point(450.0, 374.0))
+  hand.press_down(edit kitchen)
+  expect kitchen.pans.map(pan => pan.open_holes()) == [0, 1, 0, 0, 0]
 }
 
 test "a touch of the blowlamp lets solder take, and a long blast melts it" {
