@@ -26,6 +26,11 @@ pub fn touched(pans: [Pan], point: Point) -> Place? { nearest(pans, point, 20.0,
 
 // The punch is long enough to find the tin from anywhere inside a pan.
 pub fn struck(pans: [Pan], point: Point) -> Place? {
+  // From inside a pan, it never reaches another.
+  claim if result is some(place) and pans.any(pan => pan.vessel.contains(point)) {
+    pans[place.pan].vessel.contains(point)
+  }
+
   is_inside = pans.any(pan => pan.vessel.contains(point))
   nearest(pans, point, if is_inside { 100.0 } else { 40.0 }, 4.0)
 }

@@ -69,6 +69,19 @@ test "the punch that's inside the milk pan doesn't hole the saucepan above it" {
   expect kitchen.pans.map(pan => pan.open_holes()) == [0, 1, 0, 0, 0]
 }
 
+test "from anywhere inside a pan, the punch and the tongs go for that pan" {
+  kitchen = crowded_kitchen()
+  for index, pan in kitchen.pans {
+    for across in 1..pan.vessel.model.across * 20 by 7 {
+      for down in 1..pan.vessel.model.down * 20 by 7 {
+        at = Point(pan.vessel.left() + F64(across), pan.vessel.at.y + F64(down))
+        expect Hand(:punch, at).target(kitchen)?.pan == some(index)
+        expect grip_at(at, kitchen) == some(:pan(index, pan.vessel.at - at))
+      }
+    }
+  }
+}
+
 test "a touch of the blowlamp lets solder take, and a long blast melts it" {
   var kitchen = Kitchen(jobs[0])
   var hand = Hand(:blowlamp, kitchen.pans[0].spots[5].face())
