@@ -31,6 +31,9 @@ pub fn struck(pans: [Pan], point: Point) -> Place? {
     pans[place.pan].vessel.contains(point)
   }
 
-  is_inside = pans.any(pan => pan.vessel.contains(point))
-  nearest(pans, point, if is_inside { 100.0 } else { 40.0 }, 4.0)
+  pull = 4.0
+  inside =
+    pans.find_where(pan => pan.vessel.contains(point)) else return nearest(pans, point, 40.0, pull)
+  place = try nearest(pans[inside..inside + 1], point, F64.infinity(), pull)
+  Place { pan: inside, spot: place.spot }
 }

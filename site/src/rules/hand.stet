@@ -96,9 +96,8 @@ fn trickle(stuff: Stuff, tick: Int) -> Int {
 
 fn grip_at(at: Point, kitchen: Kitchen) -> Grip? {
   to_fire = kitchen.fire.at - at
-  if to_fire.x.abs() < basket_half_width + 10.0 and -45.0 < to_fire.y < 25.0 {
-    return :fire(to_fire)
-  }
+  is_at_basket = to_fire.x.abs() < basket_half_width + 10.0 and -45.0 < to_fire.y < 25.0
+  if is_at_basket and not kitchen.is_in_a_pan(at) { return :fire(to_fire) }
 
   if aim.struck(kitchen.pans, at) is some(place) {
     return :pan(place.pan, kitchen.pans[place.pan].vessel.at - at)

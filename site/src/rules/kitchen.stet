@@ -230,7 +230,7 @@ pub fn Kitchen.dab(edit self, stuff: Stuff, at: Point) {
   @room.soak_up(stuff, at)
 }
 
-fn Kitchen.is_in_a_pan(self, at: Point) -> Bool { @pans.any(pan => pan.vessel.contains(at)) }
+pub fn Kitchen.is_in_a_pan(self, at: Point) -> Bool { @pans.any(pan => pan.vessel.contains(at)) }
 
 // Unless the hand is right on a hole, what it lets go in a pan starts its fall there, and what it
 // lets go in a pan or over its mouth does nothing to that pan's tin.
