@@ -136,3 +136,13 @@ test "the rag holds a drip back for five seconds, unless the hole is punched aga
   expect cook_for(5, edit pan, distant_fire).falling.is_empty()
   expect cook_for(1, edit pan, distant_fire).falling.size > 0
 }
+
+test "one rivet in a dry pan neither saves its solder from melting nor swells its barley" {
+  var pan = saucepan([(:rivet, 1)]), room = Room()
+  for hole in [14, 15] { pan.punch(hole) }
+  _ = cook_for(1, edit pan, good_fire)
+  pan.dab(14, :barley, 0, edit room)
+  pan.dab(15, :solder, 0, edit room)
+  seen = cook_for(10, edit pan, good_fire).reports.map(report => report.what)
+  expect seen == [:has_set(:solder), :failed(:solder, :heat)]
+}
