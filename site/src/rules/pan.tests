@@ -146,3 +146,25 @@ test "one rivet in a dry pan neither saves its solder from melting nor swells it
   seen = cook_for(10, edit pan, good_fire).reports.map(report => report.what)
   expect seen == [:has_set(:solder), :failed(:solder, :heat)]
 }
+
+type Handful = Int where 1 <= it <= 100
+
+test "a heap of solids weighs on the tin, but neither cools it nor wets it" (
+  heap: Material,
+  drops: Handful,
+  material: Material,
+) {
+  var pans = [saucepan([]), saucepan([(heap.stuff, drops)])], room = Room()
+  for edit pan in pans {
+    pan.punch(15)
+    pan.heat = boiling
+    _ = cook_for(1, edit pan, good_fire)
+    pan.settle(15, material.stuff, edit room)
+    pan.advance(good_fire, edit room)
+  }
+
+  (bare, heaped) = (pans[0].spots[15], pans[1].spots[15])
+  expect heaped.weight == (drops * 160).ceil_div(1800)
+  expect heaped.heat == bare.heat
+  expect heaped.patch?.material == some(material) and heaped.patch?.set == bare.patch?.set
+}
