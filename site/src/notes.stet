@@ -56,7 +56,7 @@ fn note_on_hole(spot: Spot, pan: Pan) -> HoleNote {
   tin = spot.conditions()
   state = match spot.patch {
     some(patch) => "{patch.material.name}, {state_of_patch(patch, tin)}"
-    none if tin.weight == 0 or pan.soup.liquid() == 0 => "open"
+    none if not tin.is_under_soup() => "open"
     none if spot.staunched > 0 => "held by the rag"
     none => ["dripping", "dribbling", "gushing"][tin.bore - 1]
   }

@@ -133,10 +133,11 @@ fn draw_weather(pen: Pen, spot: Spot) {
 
 fn draw_hole(pen: Pen, spot: Spot, color: Str) {
   half = 2.0 + 2.6 * F64(spot.bore)
-  pen.fill_style = if spot.weight > 0 { color } else { ink.linen }
+  is_under_soup = spot.conditions().is_under_soup()
+  pen.fill_style = if is_under_soup { color } else { ink.linen }
   pen.fill_rect(-half, -8, half * 2.0, 16)
   ink.sketch(pen, [Shape("M{-half} -7 l-1 5 l2 4 l-1 4 l-3 5 M{half} -7 l1 4 l-2 5 l1 4 l3 5")])
-  if spot.weight > 0 and spot.opening() > 0 {
+  if is_under_soup and spot.opening() > 0 {
     swell = spot.seepage / drop_volume
     ink.dot(pen, Point(0.0, 7.0 + 3.0 * swell), 2.5 + 2.0 * swell, color)
   }

@@ -124,7 +124,7 @@ fn draw_hammock(pen: Pen, spot: Spot, patch: Patch, soup: Color, seconds: F64) {
   belly = 12.0 + 52.0 * stretch
   sling = "M{from.x} {from.y} C{low.x - belly} {low.y} {low.x + belly} {low.y} {to.x} {to.y}"
   underside = "C{low.x + belly + 14.0} {low.y + 18.0} {low.x - belly - 14.0} {low.y + 18.0} {from.x} {from.y} Z"
-  wetness = if spot.bore > 0 and spot.weight > 0 { 0.55 } else { 0.0 }
+  wetness = if spot.bore > 0 and spot.conditions().is_under_soup() { 0.55 } else { 0.0 }
   ink.sketch(pen, [Shape(sling, fill: soup.css(opacity: wetness))], width: 1.0)
   for string in [-0.5, 0.1, 0.6] {
     top = spot.face() + along * string

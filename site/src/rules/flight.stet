@@ -150,7 +150,8 @@ fn fate_in_pan(drop: Drop, pan: Pan, index: Size) -> Fate {
 fn nearest_leak(pan: Pan, point: Point) -> Size? {
   var nearest: Size? = none, distance = reach_of_the_current
   for index, spot in pan.spots {
-    if spot.weight > 0 and spot.opening() > 0 and spot.at.distance_to(point) < distance {
+    is_leaking = spot.opening() > 0 and spot.conditions().is_under_soup()
+    if is_leaking and spot.at.distance_to(point) < distance {
       nearest = index
       distance = spot.at.distance_to(point)
     }

@@ -94,6 +94,7 @@ fn Pan.weather_tin(edit self, fire: Fire, edit room: Room) {
   claim (old room.falling).is_prefix_of(room.falling)
 
   surface = @surface()
+  is_dry = @soup.liquid() == 0
   spec var open_hole: Int? = none
   for index in 0..@spots.size {
     invariant match open_hole {
@@ -105,7 +106,7 @@ fn Pan.weather_tin(edit self, fire: Fire, edit room: Room) {
     invariant every done in 0..index { @spots[done].has_aged_from(old @spots[done]) }
 
     edit spot = @spots[index]
-    spot.weather(fire.warmth_at(spot.at), @heat, spot.at.y - surface)
+    spot.weather(fire.warmth_at(spot.at), @heat, spot.at.y - surface, is_dry)
     spot.wear(edit @soup, edit room)
     spot.leak(@heat, edit @soup, edit room)
     spec open_hole = if spot.is_tight() { open_hole } else { some(index) }

@@ -19,8 +19,17 @@ pub type PatchSize = Int where 1 <= it <= largest_patch
 // How wide a hole is. Sound tin has a bore of 0.
 pub type Bore = Int where 0 <= it <= widest_bore
 
-// All that a patch can feel. The weight is the depth of the soup above it.
-pub data Conditions { heat: Size, wetness: Size, weight: Size, bore: Bore = 1 }
+// All that a patch can feel. The weight is the depth of what's above it, which in a dry pan is only
+// a heap of solids.
+pub data Conditions {
+  heat: Size,
+  wetness: Size,
+  weight: Size,
+  bore: Bore = 1,
+  is_pan_dry: Bool = false,
+}
+
+pub fn Conditions.is_under_soup(self) -> Bool { @weight > 0 and not @is_pan_dry }
 
 pub type Refusal = too_wet | too_cold | no_hole | crowded
 pub type Cause = heat | wetness | weight
@@ -141,7 +150,7 @@ pub fn Patch.after(self, tin: Conditions) -> Patch {
 // Barley swells in soup, where the others set by heat.
 fn Patch.is_setting(self, tin: Conditions) -> Bool {
   if @material == :barley {
-    tin.weight > 0 or tin.wetness > 0
+    tin.is_under_soup() or tin.wetness > 0
   } else {
     tin.heat >= @material.sets_at
   }

@@ -32,6 +32,7 @@ pub data Spot {
   heat: F64 = room_heat,
   wetness: F64 = 0.0,
   weight: Size = 0,
+  is_pan_dry: Bool = false,
   bore: Bore = 0,
   patch: Patch? = none,
   seepage: F64 = 0.0,
@@ -40,7 +41,7 @@ pub data Spot {
 
 pub fn Spot.conditions(self) -> Conditions {
   // A patch feels its own spot, in whole numbers.
-  claim result.weight == @weight and result.bore == @bore
+  claim result.weight == @weight and result.bore == @bore and result.is_pan_dry == @is_pan_dry
   claim if 0.0 <= @heat <= 500.0 { @heat.to_int() == some(Int(result.heat)) }
   claim if 0.0 <= @wetness <= 100.0 { @wetness.to_int() == some(Int(result.wetness)) }
 
@@ -49,6 +50,7 @@ pub fn Spot.conditions(self) -> Conditions {
     wetness: @wetness.to_int_clamped(0, 100),
     weight: @weight,
     bore: @bore,
+    is_pan_dry: @is_pan_dry,
   }
 }
 
@@ -67,9 +69,10 @@ pub fn Spot.opening(self) -> Int {
 }
 
 // `depth` is how far the spot is below the surface. Soup keeps tin far cooler than air does.
-pub fn Spot.weather(edit self, warmth: F64, soup_heat: F64, depth: F64) {
+pub fn Spot.weather(edit self, warmth: F64, soup_heat: F64, depth: F64, is_pan_dry: Bool) {
   @weight = depth.ceil().to_int_clamped(0, 999)
-  from_flame = warmth * if @weight > 0 { 110.0 } else { 260.0 }
+  @is_pan_dry = is_pan_dry
+  from_flame = warmth * if @conditions().is_under_soup() { 110.0 } else { 260.0 }
   settled = max(room_heat + (soup_heat - room_heat) * 0.75 + from_flame - @wetness * 0.3, room_heat)
   @heat += (settled - @heat) / 80.0
   @wetness = max(@wetness - 0.08 - @heat / 600.0, 0.0)
@@ -105,14 +108,14 @@ pub fn Spot.stick(
 
   // Solder never takes on wet tin, and that includes the side that's under the soup.
   claim if material == :solder and result is none {
-    (old self).conditions().wetness <= 20 and (is_outside or old @weight == 0)
+    (old self).conditions().wetness <= 20 and (is_outside or old @weight == 0 or old @is_pan_dry)
   }
 
   // Nothing gets into the soup through sound tin.
   claim if @bore == 0 { identical(soup, old soup) }
 
   var tin = @conditions()
-  if not is_outside and @weight > 0 { tin.wetness = 100 }
+  if not is_outside and tin.is_under_soup() { tin.wetness = 100 }
   if refusal(material, tin) is some(reason) { return reason }
   if @patch is some(patch) {
     if patch.material == material {

@@ -88,7 +88,7 @@ test "tin is warmed by the flame and the soup, and cooled by soup behind it and 
   var spot = bench().spot
   for _ in 0..20 * 60 {
     spot.wetness = wetness
-    spot.weather(warmth, soup_heat, depth)
+    spot.weather(warmth, soup_heat, depth, false)
   }
 
   expect spot.heat.is_near(heat, 0.01)
@@ -100,7 +100,7 @@ test "wet tin dries slowly in the cold, sooner over the flame, and at once under
   var spot = Spot { ..bench(heat: 20.0).spot, wetness: 100.0 }, ticks = 0
   spot.torch(degrees)
   while spot.wetness > 0.0 and ticks < 60 * 60 {
-    spot.weather(warmth, soup_heat, 50.0)
+    spot.weather(warmth, soup_heat, 50.0, false)
     ticks += 1
   }
 
