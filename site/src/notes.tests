@@ -31,3 +31,13 @@ test "a note gives the pan's contents, and the three things that its patch feels
 test "a weeping rivet isn't a mend" {
   expect note_on(holed_pan(Patch { material: :rivet }, 20.0, 0.0, 38)).state == "1 leak"
 }
+
+test "dry barley isn't swelling, a rivet above the soup isn't weeping, and wet sugar isn't browning" {
+  pans = [
+    holed_pan(Patch { material: :barley }, 20.0, 0.0, 0),
+    holed_pan(Patch { material: :rivet }, 20.0, 0.0, 0),
+    holed_pan(Patch { material: :sugar }, 180.0, 90.0, 10),
+  ]
+  expect pans.map(pan => note_on(pan).holes[0].state)
+    == ["barley, dry", "rivet, holding", "sugar, going soggy"]
+}
