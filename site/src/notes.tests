@@ -1,3 +1,4 @@
+import ./rules/room { Room }
 import ./rules/vessel { Vessel }
 
 fn holed_pan(patch: Patch?, heat: F64, wetness: F64, weight: Size) -> Pan {
@@ -40,4 +41,27 @@ test "dry barley isn't swelling, a rivet above the soup isn't weeping, and wet s
   ]
   expect pans.map(pan => note_on(pan).holes[0].state)
     == ["barley, dry", "rivet, holding", "sugar, going soggy"]
+}
+
+test "what a note says of any patch is borne out by the next tick" {
+  material = Material.all[each(0..Material.all.size)]
+  (heat, wetness, weight) = (each(20.0, 110.0, 180.0, 260.0), each(0.0, 90.0), each(0, 10, 160))
+  var pan = holed_pan(Patch { material }, heat, wetness, weight), room = Room()
+  said = note_on(pan).holes[0].state
+  edit spot = pan.spots[5]
+  spot.wear(edit pan.soup, edit room)
+  spot.leak(pan.heat, edit pan.soup, edit room)
+  patch = spot.patch else panic("no fresh patch fails in a tick")
+  is_unharmed = patch.strain + patch.scorch + patch.sog == 0
+  expect match said.strip_prefix("{material.name}, ") else "" {
+    "bulging" | "descending" => patch.strain > 0
+    "melting" | "rattling" | "overcooking" | "browning" | "scorching" => patch.scorch > 0
+    "going soggy" => patch.sog > 0
+    "running" => material == :egg
+    "swelling" | "baking" => is_unharmed and patch.set > 0
+    "dry" | "raw" => is_unharmed and patch.set == 0
+    "weeping" => is_unharmed and spot.seepage > 0.0
+    "holding" => is_unharmed and spot.seepage == 0.0
+    else => false
+  }
 }
