@@ -103,16 +103,12 @@ fn state_of_patch(patch: Patch, tin: Conditions) -> Text {
     return if patch.material == :cheese { "descending" } else { "bulging" }
   }
 
-  if patch.suffers(:heat, tin) { return overheating(patch.material) }
+  if patch.suffers(:heat, tin) and not patch.is_doused(tin) { return overheating(patch.material) }
   if patch.suffers(:wetness, tin) { return "going soggy" }
   match patch.material {
-    :rivet => "weeping"
-    :barley if not patch.is_set() => "swelling"
-    :dough if not patch.is_set() => if tin.heat >= Material.dough.sets_at {
-      "baking"
-    } else {
-      "raw"
-    }
+    :rivet if tin.is_under_soup() => "weeping"
+    :barley if not patch.is_set() => if patch.is_setting(tin) { "swelling" } else { "dry" }
+    :dough if not patch.is_set() => if patch.is_setting(tin) { "baking" } else { "raw" }
     else => "holding"
   }
 }

@@ -148,7 +148,7 @@ pub fn Patch.after(self, tin: Conditions) -> Patch {
 }
 
 // Barley swells in soup, where the others set by heat.
-fn Patch.is_setting(self, tin: Conditions) -> Bool {
+pub fn Patch.is_setting(self, tin: Conditions) -> Bool {
   if @material == :barley {
     tin.is_under_soup() or tin.wetness > 0
   } else {
@@ -156,7 +156,7 @@ fn Patch.is_setting(self, tin: Conditions) -> Bool {
   }
 }
 
-fn Patch.is_doused(self, tin: Conditions) -> Bool {
+pub fn Patch.is_doused(self, tin: Conditions) -> Bool {
   @material == :sugar and tin.wetness >= soaking_wetness
 }
 
