@@ -312,3 +312,10 @@ test "what's poured into a pan's mouth goes in, even beside a hole at the rim" {
   kitchen.run(1)
   expect kitchen.pans[0].soup.of(:tomato) == 20
 }
+
+test "water that's dabbed on the coals, or at the top of the flame, dampens the fire" {
+  var kitchen = leaking_at([])
+  kitchen.dab(:water, Point(450.0, each(435.0, 335.0)))
+  kitchen.run(1)
+  expect kitchen.fire.strength < 1.0
+}
