@@ -319,3 +319,16 @@ test "water that's dabbed on the coals, or at the top of the flame, dampens the 
   kitchen.run(1)
   expect kitchen.fire.strength < 1.0
 }
+
+// A steady fire is drawn 156 wide, from 128 above the top of its basket to 30 below.
+type AcrossFire = Int where -70 <= it <= 70
+type DownFire = Int where -127 <= it < 30
+
+test "a dab anywhere on the fire does what a drip would" (across: AcrossFire, down: DownFire) {
+  stuff = each(Stuff.water, Stuff.sugar)
+  var kitchen = Kitchen(Job { recipe: [], holes: [] })
+  kitchen.move_fire(Point(450.0, 700.0))
+  kitchen.dab(stuff, kitchen.fire.at + Point(F64(across), F64(down)))
+  kitchen.run(1)
+  expect if stuff == :water { kitchen.fire.strength < 1.0 } else { kitchen.fire.strength > 1.0 }
+}
