@@ -13,7 +13,7 @@ const basket: List<Shape> = [
 
 pub fn draw_fire(pen: Pen, fire: Fire, seconds: F64) {
   ink.placed(pen, fire.at, 0.0, () => {
-    draw_flames(pen, 9, 60.0, 10.0 + 118.0 * fire.strength, seconds)
+    draw_flames(pen, 9, 60.0, fire.height(), seconds)
     for number in 0..15 { draw_coal(pen, number, fire.strength) }
     ink.sketch(pen, basket, width: 2.6)
   })

@@ -3,11 +3,12 @@ import ./point { Point }
 
 pub const basket_half_width = 78.0
 
+const basket_depth = 30.0
 const embers = 0.05
 const roaring = 1.5
 const ticks_to_recover = 300.0
 
-// `at` is the middle of the coals. A fire that's left alone returns to a strength of 1.
+// `at` is the middle of the basket's top. A fire that's left alone returns to a strength of 1.
 pub data Fire { at: Point, strength: F64 = 1.0 }
 
 pub fn Fire.recover(edit self) { @strength += (1.0 - @strength) / ticks_to_recover }
@@ -26,7 +27,18 @@ pub fn Fire.is_under(self, point: Point) -> Bool {
   (point.x - @at.x).abs() < basket_half_width and point.y < @at.y
 }
 
-pub fn Fire.is_around(self, point: Point) -> Bool { @is_under(point) and point.y > @at.y - 80.0 }
+pub fn Fire.height(self) -> F64 { 10.0 + 118.0 * @strength }
+
+// Whether a point is in the flame or the basket. A low flame is still a fair target.
+pub fn Fire.is_around(self, point: Point) -> Bool {
+  (point.x - @at.x).abs() < basket_half_width
+    and @at.y - max(@height(), 80.0) < point.y < @at.y + basket_depth
+}
+
+// Lifts a point in the basket to just above it, since a drop meets the fire as it passes the top.
+pub fn Fire.onto_coals(self, point: Point) -> Point {
+  if @is_around(point) { Point(point.x, min(point.y, @at.y - 1.0)) } else { point }
+}
 
 test "drips dampen the flame, which never quite goes out, and then recovers" {
   var fire = Fire { at: Point(450.0, 400.0) }

@@ -190,11 +190,12 @@ pub fn Kitchen.pour(edit self, stuff: Stuff, at: Point) {
 
   number = @poured.total()
   tin = @tin_for(stuff, at)
+  start = if @is_in_a_pan(at) { at } else { @fire.onto_coals(at) }
   @poured.add(stuff, 1)
   if tin is some(place) {
     @pans[place.pan].dab(place.spot, stuff, number, edit @room)
   } else {
-    @room.let_fall(Drop { stuff, motion: from_the_hand(at, number) })
+    @room.let_fall(Drop { stuff, motion: from_the_hand(start, number) })
   }
 }
 
