@@ -1,5 +1,5 @@
 import test_tabs { BrowserTab, css, wait }
-import ./helpers { bare_paper, color_on, open_workshop, point_at, scale_of, tap_with }
+import ./helpers { bare_paper, color_on, hold_with, open_workshop, point_at, scale_of, tap_with }
 
 with test_tabs
 
@@ -82,4 +82,26 @@ test "a pour that's held with Space ends when the focus leaves" {
   expect poured != ["All 1,460 drops"]
   wait(1s)
   expect tab.texts(css(".ledger h2")) == poured
+}
+
+test "cheese that drops from a pan at the foot of the sheet leaves its mark" {
+  set_time_limit(3m)
+  tab = open_workshop()
+  tap_with(tab, "Cheese", 580.0, 315.0)
+  wait(12s)
+  tab.click("Tongs")
+  point_at(tab, 450.0, 290.0)
+  tab.pointer_down()
+  point_at(tab, 450.0, 870.0)
+  tab.pointer_up()
+  wait(3s)
+  for button in ["Fresh paper", "Change the paper"] { tab.click(button) }
+
+  // The rag keeps the soup from following the cheese, which takes nine seconds to burn through.
+  hold_with(tab, "Blowlamp", 580.0, 875.0, 7s)
+  tap_with(tab, "Rag", 580.0, 875.0)
+  expect color_on(tab, "#wash", 580.0, 880.0) == bare_paper
+  hold_with(tab, "Blowlamp", 580.0, 875.0, 3s)
+  expect tab.texts(css(".caption")) == ["The cheese has burnt through."]
+  expect color_on(tab, "#wash", 580.0, 880.0) != bare_paper
 }
