@@ -1,5 +1,6 @@
 import test_tabs { BrowserTab, css, wait }
 import ./helpers { bare_paper, color_on, hold_with, open_workshop, point_at, scale_of, tap_with }
+import ./rules/room { stain_margin }
 
 with test_tabs
 
@@ -104,4 +105,14 @@ test "cheese that drops from a pan at the foot of the sheet leaves its mark" {
   hold_with(tab, "Blowlamp", 580.0, 875.0, 3s)
   expect tab.texts(css(".caption")) == ["The cheese has burnt through."]
   expect color_on(tab, "#wash", 580.0, 880.0) != bare_paper
+}
+
+test "the paper takes paint as far out as a stain can be" {
+  set_time_limit(2m)
+  tab = open_workshop()
+  for corner in [stain_margin, 900.0 - stain_margin] {
+    tap_with(tab, "Pitch", corner, corner)
+    wait(400ms)
+    expect color_on(tab, "#wash", corner, corner).r < 100
+  }
 }

@@ -1,11 +1,14 @@
 // Wherever a drop is when it isn't in a pan: falling, on the paper, or gone as steam.
 import ./material { Material }
 import ./patch { Cause, Refusal }
-import ./point { Point }
+import ./point { Point, sheet_size }
 import ./stuff { Sort, Stuff }
 import ./tally { Tally }
 
 pub const room_heat = 20.0
+
+// The edge of the sheet is taped, and a stain that was nearer to it than this might not show.
+pub const stain_margin = 20.0
 
 // While a drop has nothing under it, it's blown sideways at the speed `drift`, and after `reach`
 // such ticks it touches the paper. It first runs along the tin for `skitter` ticks.
@@ -98,6 +101,11 @@ pub fn Room.let_fall(edit self, drop: Drop) {
 pub fn Room.soak_up(edit self, stuff: Stuff, at: Point) {
   claim every sort: Sort {
     @count(sort) == (old self).count(sort) + sort.among(stuff, 1)
+  }
+
+  // Wherever the drop has got to, its stain is where the paper takes paint.
+  claim @reports.last() is some(stain) and every distance in [stain.at.x, stain.at.y] {
+    stain_margin <= distance <= sheet_size - stain_margin
   }
 
   @paper.add(stuff, 1)
