@@ -60,11 +60,7 @@ pub fn fate_of(drop: Drop, pans: [Pan], fire: Fire) -> Fate {
   if fire.is_under(from) and motion.at.y >= fire.at.y { return :through_flame(motion) }
   is_at_edge =
     not (margin <= motion.at.x <= sheet_size - margin) or motion.at.y > sheet_size - margin
-  if motion.reach <= 0 or is_at_edge {
-    :onto_paper(motion.at.on_sheet(0.0))
-  } else {
-    :falling(motion)
-  }
+  if motion.reach <= 0 or is_at_edge { :onto_paper(motion.at) } else { :falling(motion) }
 }
 
 // Where a drop is once the tongs have moved a pan, or none if the outside of the pan runs into it.

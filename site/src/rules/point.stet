@@ -12,5 +12,10 @@ pub fn Point.distance_to(self, other: Point) -> F64 { (other - self).length() }
 
 // The nearest point that's at least `margin` inside the sheet.
 pub fn Point.on_sheet(self, margin: F64) -> Point {
-  Point(@x.clamp(margin, sheet_size - margin), @y.clamp(margin, sheet_size - margin))
+  Point(between(@x, margin, sheet_size - margin), between(@y, margin, sheet_size - margin))
+}
+
+// As `clamp`, except that even a NaN ends up in the range.
+pub fn between(number: F64, low: F64, high: F64) -> F64 {
+  number.max_ignoring_nan(low).min_ignoring_nan(high)
 }

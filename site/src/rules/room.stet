@@ -109,7 +109,7 @@ pub fn Room.soak_up(edit self, stuff: Stuff, at: Point) {
   }
 
   @paper.add(stuff, 1)
-  @reports.push(Report { what: :stained(stuff), at })
+  @reports.push(Report { what: :stained(stuff), at: at.on_sheet(stain_margin) })
 }
 
 pub fn Room.turn_to_steam(edit self, stuff: Stuff, how: Happening, at: Point) {

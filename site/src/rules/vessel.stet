@@ -1,5 +1,5 @@
 // The shape of a pan, and where it hangs. Pans are seen cut through the middle.
-import ./point { Point, sheet_size }
+import ./point { Point, between, sheet_size }
 import ./spot { Spot }
 
 pub const spot_width = 20.0
@@ -53,11 +53,6 @@ pub fn Vessel.confine(self, point: Point) -> Point {
     between(point.x, @left() + clearance, @right() - clearance),
     point.y.min_ignoring_nan(@floor() - clearance),
   )
-}
-
-// As `clamp`, except that even a NaN ends up in the range.
-fn between(number: F64, low: F64, high: F64) -> F64 {
-  number.max_ignoring_nan(low).min_ignoring_nan(high)
 }
 
 pub fn Vessel.crowds(self, other: Vessel) -> Bool {
