@@ -1,5 +1,6 @@
 // The dialog in which a painting is looked over and downloaded.
 import browser
+import router
 import widgets/dialog
 import ./drawing/print
 import ./drawing/scene
@@ -15,6 +16,18 @@ live title = if workshop.painted.total() == 0 {
 }
 
 live subtitle = "Soup on paper, {workshop.painted.total().with_noun("drop", "drops")}"
+
+// A painting, as it stood when its sheet had so many drops on it.
+data Stage { sheet: Int, drops: Int }
+
+var downloaded: Stage? = none
+live stage = Stage { sheet: workshop.sheet_number, drops: workshop.painted.total() }
+
+task guard_the_painting {
+  run while @stage.drops > 0 and @downloaded != some(@stage)
+
+  await router.ask_before_leaving("Leave without keeping the painting?")
+}
 
 fn paint(canvas: HTMLCanvasElement, shows_workshop: Bool) {
   pen = canvas.get_context("2d") else return
@@ -38,10 +51,12 @@ pub view Keepsake() {
   }
 
   fn download() {
+    printed = copy @stage
     picture = await document.element("canvas#print").blob("image/png")
     @has_failed = picture is none
     if picture is some(blob) {
       Files.download(File([blob], "{@title}.png", type: "image/png"))
+      @downloaded = printed
     }
   }
 
