@@ -1,5 +1,5 @@
 import test_tabs { BrowserTab, css, wait }
-import ./helpers { hold_with, open_workshop, tap_with }
+import ./helpers { color_on, hold_with, open_workshop, point_at, tap_with }
 
 with test_tabs
 
@@ -72,4 +72,47 @@ test "each hole's weight is the depth of the soup above it" {
   depth = (figures(tab)[0] * 160).ceil_div(1800)
   readings = tab.texts(css(".hole small")).map(text => Text(text.cut(' ').1 else ""))
   expect readings == [depth - 50, depth, depth, depth - 70].map(weight => "wet, weight {weight}")
+}
+
+// Whether the hand's ring is drawn round each hole, going by where it would cross the tin.
+fn rings(tab: BrowserTab) -> List<Bool> {
+  wait(400ms)
+  [(290.0, 279.0), (439.0, 310.0), (561.0, 310.0), (610.0, 259.0)].map(((x, y)) => {
+    color = color_on(tab, "#scene", x, y)
+    color.r > color.g + 40 and color.b > color.g
+  })
+}
+
+test "a hole's entry shows which hole it is, to the keyboard as to the mouse" {
+  set_time_limit(2m)
+  tab = open_workshop()
+  tab.click("Pause")
+  for uses_keys in [false, true] {
+    for hole in 0..4 {
+      entry = css(".hole:nth-of-type({hole + 1})")
+      if uses_keys { tab.focus(entry) } else { tab.hover(entry) }
+      expect rings(tab) == List.filled_by(4, other => other == hole)
+    }
+
+    if uses_keys { tab.focus("Carry on") } else { tab.hover("Carry on") }
+    expect not rings(tab).has(true)
+  }
+}
+
+test "a pour on the sheet goes on, though the focus and the mouse leave a hole's entry" {
+  set_time_limit(2m)
+  tab = open_workshop()
+  entry = css(".hole:nth-of-type(1)")
+  tab.focus(entry)
+  point_at(tab, 750.0, 100.0)
+  tab.pointer_down()
+  wait(1s)
+  tab.pointer_up()
+  poured = figures(tab).sum()
+  expect poured > 1464
+  tab.hover(entry)
+  tab.key_down("space")
+  tab.hover("Pause")
+  wait(1s)
+  expect figures(tab).sum() > poured + 4
 }
