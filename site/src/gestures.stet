@@ -7,7 +7,8 @@ const key_step = 20.0
 // The pointer that's pressing. A second finger is ignored until this one lifts.
 var pressing: Int? = none
 
-// The hand is only drawn while the pointer is over the sheet, or the keys are moving it.
+// The hand is only drawn while the pointer is over the sheet, the keys are moving it, or it's
+// pointing out a hole.
 pub var shows_hand = false
 
 fn is_ignored(event: PointerEvent) -> Bool { @pressing is some(id) and id != event.id }
@@ -40,6 +41,10 @@ pub fn point_out(at: Point) {
   if workshop.hand.is_pressed() { return }
   @shows_hand = true
   workshop.move_hand(at)
+}
+
+pub fn stop_pointing() {
+  if not workshop.hand.is_pressed() { @shows_hand = false }
 }
 
 pub fn interrupt() {

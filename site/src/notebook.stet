@@ -49,7 +49,9 @@ view HoleReport(hole: HoleNote) {
     class.open={hole.is_open}
     aria-description="Press to use: {labels.name_of(workshop.held)}"
     on.pointerenter={gestures.point_out(hole.at)}
-    on.pointerleave={gestures.pointer_lost(event)}
+    on.pointerleave={gestures.stop_pointing()}
+    on.focus={gestures.point_out(hole.at)}
+    on.blur={gestures.stop_pointing()}
     on.click={workshop.tap(hole.at)}
   >
     <span>"{hole.place}: {hole.state}"</span>
