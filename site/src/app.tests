@@ -66,3 +66,17 @@ test "the page fits a phone, a tablet and a small laptop" {
     expect sheet.width >= 320.0 and sheet.height == sheet.width and sheet.height <= F64(height)
   }
 }
+
+test "on a phone the whole sheet stays in view, whichever button is reached for" {
+  set_time_limit(2m)
+  tab = open_workshop()
+  for (width, height) in [(375, 667), (360, 740)] {
+    tab.resize(width, height)
+    for button in ["Solder", "Cabbage", "Pause", css(".hole:nth-of-type(4)"), "Rag"] {
+      tab.click(button)
+      sheet = tab.bounding_box(css("#scene"))
+      expect 0.0 <= sheet.y and sheet.y + sheet.height <= F64(height)
+      expect not sheet.overlaps(tab.bounding_box(button))
+    }
+  }
+}
