@@ -117,6 +117,11 @@ h1 span {
     flex-direction: column;
   }
 
+  .workshop > header,
+  .workshop > div.sheet {
+    order: -1;
+  }
+
   .workshop > div.sheet {
     position: sticky;
     top: 0;

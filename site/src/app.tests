@@ -72,7 +72,7 @@ test "on a phone the whole sheet stays in view, whichever button is reached for"
   tab = open_workshop()
   for (width, height) in [(375, 667), (360, 740)] {
     tab.resize(width, height)
-    for button in ["Solder", "Cabbage", "Pause", css(".hole:nth-of-type(4)"), "Rag"] {
+    for button in ["Solder", "Cabbage", "Hang a pan", css(".hole:nth-of-type(4)"), "Rag"] {
       tab.click(button)
       sheet = tab.bounding_box(css("#scene"))
       expect 0.0 <= sheet.y and sheet.y + sheet.height <= F64(height)
