@@ -297,7 +297,8 @@ test "what's dropped in the soup above a soldered hole stays in, and leaves the 
 }
 
 test "solder takes on either edge of a dried hole, but not from the soup above it" {
-  (at, leaks) = each((under_the_hole, 0), (Point(424.0, 302.0), 0), (in_the_soup, 1))
+  (at, leaks) =
+    each((under_the_hole, 0), (Point(424.0, 302.0), 0), (Point(420.0, 296.0), 1), (in_the_soup, 1))
   var kitchen = leaking_at([over_fire])
   kitchen.run(2)
   kitchen.wipe(under_the_hole)
