@@ -333,3 +333,26 @@ test "a dab anywhere on the fire does what a drip would" (across: AcrossFire, do
   kitchen.run(1)
   expect if stuff == :water { kitchen.fire.strength < 1.0 } else { kitchen.fire.strength > 1.0 }
 }
+
+// Rag, a touch of blowlamp and a dab of solder, and then three seconds' wait.
+fn Kitchen.solder(edit self, at: Point) {
+  @wipe(at)
+  @torch(at, 60.0)
+  for _ in 0..4 { @dab(:solder, at) }
+  @run(3)
+}
+
+fn soldered_beet_pan() -> Kitchen {
+  var kitchen = leaking_at([over_fire])
+  kitchen.run(2)
+  kitchen.solder(Point(420.0, 318.0))
+  kitchen
+}
+
+test "barley that's poured at the inner edge of a soldered hole stays in the soup" {
+  var kitchen = soldered_beet_pan()
+  for _ in 0..20 { kitchen.pour(:barley, Point(420.0, 299.0)) }
+  kitchen.run(8)
+  expect (kitchen.pans[0].soup.of(:barley), kitchen.room.paper.of(:barley)) == (20, 0)
+  expect kitchen.pans[0].open_holes() == 0
+}
