@@ -186,6 +186,7 @@ pub fn Kitchen.pour(edit self, stuff: Stuff, at: Point) {
   }
 
   claim @has_kept_inside(stuff, at, old self)
+  claim @has_let_nothing_through(stuff, at, old self)
   claim every index, pan in old @pans { @pans[index].keeps_or_betters_patches_of(pan, stuff) }
 
   number = @poured.total()
@@ -221,6 +222,7 @@ pub fn Kitchen.dab(edit self, stuff: Stuff, at: Point) {
   }
 
   claim @has_kept_inside(stuff, at, old self)
+  claim @has_let_nothing_through(stuff, at, old self)
   claim every index, pan in old @pans { @pans[index].keeps_or_betters_patches_of(pan, stuff) }
 
   if @is_in_a_pan(at) or aim.touched(@pans, at) is not none or @fire.is_around(at) {
@@ -241,6 +243,15 @@ spec fn Kitchen.has_kept_inside(self, stuff: Stuff, at: Point, before: Kitchen) 
     and every index, pan in before.pans {
       not pan.vessel.encloses(at) or identical(@pans[index], pan)
     }
+}
+
+// Unless the hand is right on a hole that's open or weeping, what it lets go in a pan either starts
+// its fall there, or is at once in that pan's soup or one of its patches.
+spec fn Kitchen.has_let_nothing_through(self, stuff: Stuff, at: Point, before: Kitchen) -> Bool {
+  if not before.is_in_a_pan(at) or any pan in before.pans { pan.has_leak_at(at) } { return true }
+  @room.has_let_fall(stuff, at, before.room) or any index, pan in before.pans {
+    pan.vessel.contains(at) and @pans[index].count(:everything) == pan.count(:everything) + 1
+  }
 }
 
 pub fn Kitchen.punch(edit self, at: Point) {

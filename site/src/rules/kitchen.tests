@@ -1,5 +1,8 @@
 import ./job { jobs }
+import ./material { Material }
+import ./patch { Patch, PatchSize, complete }
 import ./room { Happening }
+import ./spot { Spot }
 
 // The saucepan's fifteenth spot is in its floor, over the fire.
 const over_fire = 14
@@ -355,4 +358,34 @@ test "barley that's poured at the inner edge of a soldered hole stays in the sou
   kitchen.run(8)
   expect (kitchen.pans[0].soup.of(:barley), kitchen.room.paper.of(:barley)) == (20, 0)
   expect kitchen.pans[0].open_holes() == 0
+}
+
+type Sealant = Material where it != :rivet
+
+test "whatever is let go just inside a sealed hole of any pan joins its patch or that pan's soup" (
+  sealant: Sealant,
+  drops: PatchSize,
+  index: PanNumber,
+  hole: u8,
+) {
+  var mended = Kitchen(Job { recipe: [], holes: [] })
+  for _ in 0..index { expect mended.hang_pan() }
+  edit spot = mended.pans[index].spots[Int(hole) % mended.pans[index].spots.size]
+  spot = Spot {
+    ..spot,
+    bore: 1,
+    heat: 100.0,
+    patch: Patch { material: sealant, drops, set: complete },
+  }
+
+  inner_edge = spot.at - spot.side.outward * 9.0
+  mended.poured.add(sealant.stuff, drops)
+  for stuff in Stuff.all {
+    var kitchen = copy mended
+    kitchen.dab(stuff, inner_edge)
+
+    // This is too soon for a patch of raw egg to have run.
+    for _ in 0..50 { kitchen.advance() }
+    expect kitchen.pans[index].drops() == drops + 1
+  }
 }

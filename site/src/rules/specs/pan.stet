@@ -13,6 +13,11 @@ pub spec fn Pan.has_hole_at(self, point: Point) -> Bool {
   @vessel.contains(point) and any spot in @spots { spot.has_hole_at(point) }
 }
 
+// Whether it's right on one that isn't fully sealed.
+pub spec fn Pan.has_leak_at(self, point: Point) -> Bool {
+  @vessel.contains(point) and any spot in @spots { spot.has_hole_at(point) and not spot.is_tight() }
+}
+
 pub spec fn Pan.is_tight(self) -> Bool {
   every spot in @spots { spot.is_tight() }
 }
