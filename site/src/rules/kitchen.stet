@@ -191,17 +191,18 @@ pub fn Kitchen.pour(edit self, stuff: Stuff, at: Point) {
 
   number = @poured.total()
   tin = @tin_for(stuff, at)
-  start = if @is_in_a_pan(at) { at } else { @fire.onto_coals(at) }
+  is_inside = @is_in_a_pan(at)
+  start = if is_inside { at } else { @fire.onto_coals(at) }
   @poured.add(stuff, 1)
   if tin is some(place) {
-    @pans[place.pan].dab(place.spot, stuff, number, edit @room)
+    @pans[place.pan].dab(place.spot, stuff, number, edit @room, is_from_inside: is_inside)
   } else {
     @room.let_fall(Drop { stuff, motion: from_the_hand(start, number) })
   }
 }
 
 // The tin that a drop would land on. From the soup's side, only a solid can reach that, and only
-// right on a hole, since whatever doesn't stick there falls off the outside.
+// right on a hole, since it then counts as a dab on the outside.
 pub fn Kitchen.tin_for(self, stuff: Stuff, at: Point) -> aim.Place? {
   place = try aim.touched(@pans, at)
   pan = @pans[place.pan]

@@ -389,3 +389,22 @@ test "whatever is let go just inside a sealed hole of any pan joins its patch or
     expect kitchen.pans[index].drops() == drops + 1
   }
 }
+
+test "from a hole's inner edge, what doesn't stick only falls out if the hole is open or weeping" {
+  (patches, kept) = each((List<Stuff>(), 0), ([:rivet], 0), ([:dough], 0), ([:cheese], 1))
+  var kitchen = leaking_at([over_fire])
+  kitchen.run(2)
+  for stuff in patches { kitchen.dab(stuff, under_the_hole) }
+  kitchen.dab(:solder, Point(420.0, 300.0))
+  kitchen.run(3)
+  expect kitchen.has_seen(:refused(:solder, :too_wet))
+  expect (kitchen.pans[0].soup.of(:solder), kitchen.room.paper.of(:solder)) == (kept, 1 - kept)
+}
+
+test "from a sealed hole's inner edge, a stronger material still replaces the patch" {
+  var kitchen = leaking_at([over_fire])
+  kitchen.dab(:pitch, under_the_hole)
+  kitchen.dab(:rivet, Point(420.0, 300.0))
+  expect kitchen.pans[0].spots[over_fire].patch?.material == some(:rivet)
+  expect kitchen.pans[0].soup.of(:pitch) == 1
+}

@@ -174,8 +174,16 @@ fn Pan.over_the_rim(self, tick: Int) -> Motion {
   }
 }
 
-// Puts one drop on the outside of the tin. If it doesn't stick, it falls.
-pub fn Pan.dab(edit self, index: Size, stuff: Stuff, number: Int, edit room: Room) {
+// Puts one drop on the outside of the tin, which a hand that's inside reaches by way of a hole. If
+// the drop doesn't stick it falls, unless that hole is sealed, which keeps it in the soup.
+pub fn Pan.dab(
+  edit self,
+  index: Size,
+  stuff: Stuff,
+  number: Int,
+  edit room: Room,
+  is_from_inside: Bool = false,
+) {
   claim every sort: Sort {
     @count_with(room, sort) == (old self).count_with(old room, sort) + sort.among(stuff, 1)
   }
@@ -193,7 +201,11 @@ pub fn Pan.dab(edit self, index: Size, stuff: Stuff, number: Int, edit room: Roo
     spot.wet()
   }
 
-  room.let_fall(spot.crumb(stuff, number))
+  if is_from_inside and spot.opening() == 0 {
+    @soup.add(stuff, 1)
+  } else {
+    room.let_fall(spot.crumb(stuff, number))
+  }
 }
 
 // A drop has sunk to the tin. It lodges if it has met a hole that will take it.
