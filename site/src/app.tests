@@ -1,4 +1,4 @@
-import test_tabs { becomes_true, css }
+import test_tabs { becomes_true, css, wait }
 import ./helpers { bare_paper, color_on, open_workshop, tap_with }
 import ./rules/job { jobs }
 import ./rules/kitchen { Kitchen }
@@ -54,6 +54,17 @@ test "the caption tells the story of a hole" {
     tap_with(tab, item, 420.0, 315.0)
     expect becomes_true(20s, () => tab.texts(css(".caption")) == [caption])
   }
+}
+
+test "the caption says that a rivet slides off solder, and the notebook that the solder holds" {
+  set_time_limit(2m)
+  tab = open_workshop()
+  for item in ["Rag", "Blowlamp", "Solder"] { tap_with(tab, item, 420.0, 318.0) }
+  wait(3s)
+  tap_with(tab, "Rivet", 450.0, 330.0)
+  wait(400ms)
+  expect tab.texts(css(".caption")) == ["The rivet slides off a stronger patch."]
+  expect tab.texts(css(".hole span"))[1] == "Mid floor: solder, holding"
 }
 
 test "the page fits a phone, a tablet and a small laptop" {

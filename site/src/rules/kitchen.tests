@@ -2,7 +2,9 @@ import ./job { jobs }
 import ./material { Material }
 import ./patch { Patch, PatchSize, complete }
 import ./room { Happening }
+import ./spoon { spoonful }
 import ./spot { Spot }
+import ./verdict { taste }
 
 // The saucepan's fifteenth spot is in its floor, over the fire.
 const over_fire = 14
@@ -407,4 +409,30 @@ test "from a sealed hole's inner edge, a stronger material still replaces the pa
   kitchen.dab(:rivet, Point(420.0, 300.0))
   expect kitchen.pans[0].spots[over_fire].patch?.material == some(:rivet)
   expect kitchen.pans[0].soup.of(:pitch) == 1
+}
+
+test "a rivet slides off solder, onto the paper from outside and into the soup from inside" {
+  (at, kept, words) =
+    each((Point(450.0, 330.0), 0, "Beet."), (Point(420.0, 300.0), 1, "Beet. Some rivet."))
+  var kitchen = soldered_beet_pan()
+  mend = copy kitchen.pans[0].spots[over_fire]
+  kitchen.dab(:rivet, at)
+  expect kitchen.pans[0].spots[over_fire] == mend
+  expect kitchen.has_seen(:refused(:rivet, :crowded))
+  kitchen.run(8)
+  pan = kitchen.pans[0]
+  expect pan.spots[over_fire].patch is some(Patch { material: :solder, drops: 4, .. })
+  expect (pan.soup.of(:solder), pan.open_holes()) == (0, 0)
+  expect (pan.soup.of(:rivet), kitchen.room.paper.of(:rivet)) == (kept, 1 - kept)
+  expect taste(spoonful(pan.soup), pan.heat).words == words
+}
+
+test "solder on a riveted hole takes, and the rivet joins the soup" {
+  var kitchen = leaking_at([over_fire])
+  kitchen.run(2)
+  kitchen.dab(:rivet, Point(420.0, 318.0))
+  kitchen.run(3)
+  kitchen.solder(Point(420.0, 318.0))
+  expect kitchen.has_seen(:stuck(:solder))
+  expect (kitchen.pans[0].soup.of(:rivet), kitchen.pans[0].open_holes()) == (1, 0)
 }
