@@ -34,6 +34,11 @@ pub type Kitchen {
     @pans.size >= old @pans.size
       and every index, pan in old @pans { @pans[index].keeps_patches_of(pan, none) }
   }
+  // Only time or the punch takes solder off. No dab or pour does, and no drop that lands on it.
+  claim every method except [advance, advance_pans, punch] {
+    @pans.size >= old @pans.size
+      and every index, pan in old @pans { @pans[index].keeps_solder_of(pan) }
+  }
   // A pan keeps its place in the list, so a position always names the same one.
   claim every index, pan in @pans { Int(pan.vessel.model) == index and pan.vessel.is_on_sheet() }
   // Of any two pans, the one that was hung or moved last kept clear of the other.

@@ -77,6 +77,12 @@ pub spec fn Pan.keeps_patches_of(self, before: Pan, struck: Size?) -> Bool {
   }
 }
 
+pub spec fn Pan.keeps_solder_of(self, before: Pan) -> Bool {
+  @spots.size == before.spots.size and every index, spot in before.spots {
+    spot.patch?.material != some(:solder) or @spots[index].keeps_patch_of(spot)
+  }
+}
+
 pub spec fn Pan.keeps_or_betters_patches_of(self, before: Pan, stuff: Stuff) -> Bool {
   @spots.size == before.spots.size and every index, spot in @spots {
     spot.keeps_patch_of(before.spots[index])
