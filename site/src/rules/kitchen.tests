@@ -436,3 +436,9 @@ test "solder on a riveted hole takes, and the rivet joins the soup" {
   expect kitchen.has_seen(:stuck(:solder))
   expect (kitchen.pans[0].soup.of(:rivet), kitchen.pans[0].open_holes()) == (1, 0)
 }
+
+test "the punch knocks solder out" {
+  var kitchen = soldered_beet_pan()
+  kitchen.punch(under_the_hole)
+  expect (kitchen.pans[0].soup.of(:solder), kitchen.pans[0].open_holes()) == (4, 1)
+}

@@ -50,6 +50,7 @@ pub table strength(material: Material) -> Span {
   :sugar            => Span { raw: 150, set: 300 }
 }
 
+// Nothing replaces solder. A rivet bears as much, but it would make the hole weep again.
 pub fn Material.can_replace(self, other: Material) -> Bool {
-  strength(self).set >= strength(other).set
+  other != :solder and strength(self).set >= strength(other).set
 }

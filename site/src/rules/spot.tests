@@ -40,6 +40,25 @@ test "a stronger patch pushes a weaker one into the soup, but not the other way 
   expect trial.dab(:dough) == some(:crowded)
 }
 
+fn replaced_by(material: Material) -> List<Material> {
+  Material.all.filter(other => {
+    var trial = bench()
+    trial.spot.patch = Patch { material: other }
+    other != material and trial.dab(material) is none
+  })
+}
+
+test replaced_by {
+  :solder => [:rivet, :pitch, :dough, :barley, :egg, :cheese, :sugar]
+  :rivet  => [:pitch, :dough, :barley, :egg, :cheese, :sugar]
+  :sugar  => [:pitch, :dough, :barley, :egg, :cheese]
+  :pitch  => [:dough, :barley, :egg, :cheese]
+  :barley => [:pitch, :dough, :egg, :cheese]
+  :egg    => [:dough, :cheese]
+  :dough  => [:cheese]
+  :cheese => []
+}
+
 test "a rivet that rattles loose falls into the soup" {
   var trial = bench(heat: 190.0)
   expect trial.dab(:rivet) is none
