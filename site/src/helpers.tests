@@ -9,6 +9,15 @@ pub fn open_workshop() -> BrowserTab {
   tab
 }
 
+pub fn open_on_fourth_saucepan() -> BrowserTab {
+  tab = open_workshop()
+  for _ in 0..3 {
+    for button in ["Next saucepan", "Bring it in"] { tab.click(button) }
+  }
+
+  tab
+}
+
 // How many of the screen's pixels there are to one unit of the sheet.
 pub fn scale_of(tab: BrowserTab) -> F64 { tab.bounding_box(css("#scene")).width / 900.0 }
 

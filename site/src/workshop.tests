@@ -1,5 +1,5 @@
 import test_tabs { css, wait }
-import ./helpers { color_on, hold_with, open_workshop, tap_with }
+import ./helpers { color_on, hold_with, open_on_fourth_saucepan, open_workshop, tap_with }
 
 with test_tabs
 
@@ -80,4 +80,16 @@ test "the bell ends a pause, and ringing twice doesn't send the spoon back" {
   }
 
   expect tab.count(css(".speech")) == 1
+}
+
+test "he finds the fourth soup's own barley, and credits no repairs" {
+  set_time_limit(2m)
+  tab = open_on_fourth_saucepan()
+  tab.click("Ring for lunch")
+  wait(2s)
+  expect tab.texts(css(".speech > *")) == [
+    "From the saucepan",
+    "“Blue cabbage. Some spinach, leek, beet and barley.”",
+    "There is barley at the bottom.",
+  ]
 }
