@@ -38,7 +38,7 @@ pub spec fn Aside.is_true_of(self, spoon: Tally, heat: F64) -> Bool {
     :busy => Stuff.all.count(stuff => spoon.of(stuff) > 0) >= 8
     :pudding => spoon.of(:sugar) > 0
     :dumplings => spoon.of(:dough) > 0
-    :improved => spoon.of(:barley) + spoon.of(:egg) + spoon.of(:cheese) > 0
+    :improved => spoon.of(:egg) + spoon.of(:cheese) > 0
     :borscht => spoon.is_chiefly(:beet)
     :soup => spoon.liquid() == spoon.total() and spoon.total() > 0
   }
