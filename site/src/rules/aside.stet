@@ -19,6 +19,7 @@ pub table Aside | mood: Mood | words: Str {
   pudding       | :doubtful  | "Is this the pudding?"
   dumplings     | :pleased   | "Ah. Dumplings."
   improved      | :pleased   | "The repairs have improved it."
+  barley        | :pleased   | "There is barley at the bottom."
   borscht       | :pleased   | "Very nearly borscht."
   soup          | :pleased   | "It is, on the whole, soup."
 }
@@ -39,6 +40,7 @@ pub spec fn Aside.is_true_of(self, spoon: Tally, heat: F64) -> Bool {
     :pudding => spoon.of(:sugar) > 0
     :dumplings => spoon.of(:dough) > 0
     :improved => spoon.of(:egg) + spoon.of(:cheese) > 0
+    :barley => spoon.of(:barley) > 0
     :borscht => spoon.is_chiefly(:beet)
     :soup => spoon.liquid() == spoon.total() and spoon.total() > 0
   }
@@ -66,7 +68,8 @@ pub fn aside_on(spoon: Tally, heat: F64) -> Aside {
     _ if found.size >= 8 => :busy
     _ if found.has(:sugar) => :pudding
     _ if found.has(:dough) => :dumplings
-    _ if spoon.liquid() < spoon.total() => :improved
+    _ if found.has(:egg) or found.has(:cheese) => :improved
+    _ if found.has(:barley) => :barley
     :beet => :borscht
     else => :soup
   }

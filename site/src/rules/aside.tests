@@ -17,7 +17,11 @@ test said_of {
   [(:tomato, 8), (:leek, 9)], 44.9               => (:doubtful, "Stone cold.")
   [(:leek, 9), (:sugar, 1), (:dough, 1)], 90.0   => (:doubtful, "Is this the pudding?")
   [(:leek, 9), (:dough, 1)], 90.0                => (:pleased, "Ah. Dumplings.")
+  [(:beet, 9), (:barley, 1), (:dough, 1)], 90.0  => (:pleased, "Ah. Dumplings.")
   [(:beet, 9), (:egg, 1)], 90.0                  => (:pleased, "The repairs have improved it.")
+  [(:beet, 9), (:barley, 1), (:egg, 1)], 90.0    => (:pleased, "The repairs have improved it.")
+  [(:beet, 9), (:barley, 1), (:cheese, 1)], 90.0 => (:pleased, "The repairs have improved it.")
+  [(:beet, 9), (:barley, 1)], 90.0               => (:pleased, "There is barley at the bottom.")
   [(:beet, 9), (:leek, 8)], 90.0                 => (:pleased, "Very nearly borscht.")
   [(:beet, 8), (:tomato, 9)], 45.0               => (:pleased, "It is, on the whole, soup.")
 }
