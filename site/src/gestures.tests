@@ -1,5 +1,8 @@
 import test_tabs { BrowserTab, css, wait }
-import ./helpers { bare_paper, color_on, hold_with, open_workshop, point_at, scale_of, tap_with }
+import ./helpers {
+  bare_paper, color_on, hold_with, open_workshop, point_at, scale_of, solder_first_saucepan,
+  tap_with,
+}
 import ./rules/room { stain_margin }
 
 with test_tabs
@@ -115,4 +118,24 @@ test "the paper takes paint as far out as a stain can be" {
     wait(400ms)
     expect color_on(tab, "#wash", corner, corner).r < 100
   }
+}
+
+fn drops_on_paper(tab: BrowserTab) -> Text { tab.texts(css(".ledger dd"))[1] }
+
+test "a pan that's eased along during a pause doesn't slop" {
+  set_time_limit(2m)
+  tab = open_workshop()
+  solder_first_saucepan(tab)
+  wait(4s)
+  for button in ["Pause", "Tongs"] { tab.click(button) }
+  before = drops_on_paper(tab)
+  expect color_on(tab, "#scene", 780.0, 230.0).a == 0
+  point_at(tab, 450.0, 250.0)
+  tab.pointer_down()
+  for step in 1..=100 { point_at(tab, 450.0 + 2.0 * F64(step), 250.0) }
+  tab.pointer_up()
+  tab.click("Carry on")
+  wait(10s)
+  expect color_on(tab, "#scene", 780.0, 230.0).a > 100
+  expect drops_on_paper(tab) == before
 }

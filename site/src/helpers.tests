@@ -47,3 +47,12 @@ pub fn hold_with(tab: BrowserTab, item: Str, x: F64, y: F64, time: Duration) {
   wait(time)
   tab.pointer_up()
 }
+
+pub fn solder_first_saucepan(tab: BrowserTab) {
+  for hole in 1..=4 {
+    for item in ["Rag", "Blowlamp", "Solder"] {
+      tab.click(item)
+      tab.click(css(".hole:nth-of-type({hole})"))
+    }
+  }
+}

@@ -1,5 +1,5 @@
 import test_tabs { BrowserTab, css, wait }
-import ./helpers { color_on, hold_with, open_workshop, point_at, tap_with }
+import ./helpers { color_on, hold_with, open_workshop, point_at, solder_first_saucepan, tap_with }
 
 with test_tabs
 
@@ -30,13 +30,7 @@ test "rag, blowlamp and solder mend the saucepan with the soup in" {
   set_time_limit(2m)
   tab = open_workshop()
   expect tab.texts(css(".pan h3")) == ["Saucepan: 4 leaks"]
-  for hole in 1..=4 {
-    for item in ["Rag", "Blowlamp", "Solder"] {
-      tab.click(item)
-      tab.click(css(".hole:nth-of-type({hole})"))
-    }
-  }
-
+  solder_first_saucepan(tab)
   wait(4s)
   expect tab.texts(css(".pan h3")) == ["Saucepan: mended, with the soup in"]
   expect tab.texts(css(".caption")) == ["Mended, with the soup in. The tinker is overjoyed."]

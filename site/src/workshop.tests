@@ -1,5 +1,7 @@
 import test_tabs { css, wait }
-import ./helpers { color_on, hold_with, open_on_fourth_saucepan, open_workshop, tap_with }
+import ./helpers {
+  color_on, hold_with, open_on_fourth_saucepan, open_workshop, solder_first_saucepan, tap_with,
+}
 
 with test_tabs
 
@@ -51,13 +53,7 @@ test "he goes on to each pan that has soup in it, and the notebook keeps what he
 test "each verdict is said of its own pan, and written under it, with an empty pan between" {
   set_time_limit(2m)
   tab = open_workshop()
-  for hole in 1..=4 {
-    for item in ["Rag", "Blowlamp", "Solder"] {
-      tab.click(item)
-      tab.click(css(".hole:nth-of-type({hole})"))
-    }
-  }
-
+  solder_first_saucepan(tab)
   wait(3s)
   for _ in 0..2 { tab.click("Hang a pan") }
   tap_with(tab, "Tomato", 450.0, 660.0)
