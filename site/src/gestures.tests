@@ -1,3 +1,4 @@
+import random
 import test_tabs { BrowserTab, css, wait }
 import ./helpers {
   bare_paper, color_on, hold_with, open_workshop, point_at, scale_of, solder_first_saucepan,
@@ -138,4 +139,41 @@ test "a pan that's eased along during a pause doesn't slop" {
   wait(10s)
   expect color_on(tab, "#scene", 780.0, 230.0).a > 100
   expect drops_on_paper(tab) == before
+}
+
+// A pan that's full to the brim spills at the least rocking.
+test "no move during a pause, by pointer or by keys, spills a brimming pan, but one after it does" {
+  set_time_limit(3m)
+  tab = open_workshop()
+  solder_first_saucepan(tab)
+  hold_with(tab, "Water", 450.0, 200.0, 9s)
+  wait(3s)
+  before = drops_on_paper(tab)
+  tab.click("Tongs")
+  var rng = random.new(1)
+  for round in 0..8 {
+    tab.click("Pause")
+
+    // The pan never gets far enough for this point to be outside it.
+    point_at(tab, 450.0, 230.0)
+    tab.pointer_down()
+    for _ in 0..=rng.below(4) {
+      if round % 2 == 0 {
+        tab.press(["left", "right", "up", "down"][rng.below(4)])
+      } else {
+        point_at(tab, 410.0 + 80.0 * rng.float(), 220.0 + 20.0 * rng.float())
+      }
+    }
+
+    tab.pointer_up()
+    tab.click("Carry on")
+    wait(2s)
+    expect drops_on_paper(tab) == before
+  }
+
+  point_at(tab, 450.0, 230.0)
+  tab.pointer_down()
+  tab.press("left")
+  wait(2s)
+  expect drops_on_paper(tab) != before
 }
