@@ -90,7 +90,7 @@ pub fn ring_for_lunch() {
 }
 
 pub fn pick_up(item: Item) { @hand = Hand(item, @hand.at) }
-pub fn move_hand(at: Point) { @hand.move_to(at, edit @kitchen) }
+pub fn move_hand(at: Point) { @hand.move_to(at, edit @kitchen, is_paused: @is_still) }
 
 pub fn press() {
   if @caption == invitation { @caption = "" }

@@ -32,12 +32,17 @@ pub fn Hand.target(self, kitchen: Kitchen) -> Place? {
   }
 }
 
-pub fn Hand.move_to(edit self, at: Point, edit kitchen: Kitchen) {
+pub fn Hand.move_to(edit self, at: Point, edit kitchen: Kitchen, is_paused: Bool = false) {
+  // A move during a pause neither adds to the rocking of any soup, nor takes from it.
+  claim if is_paused {
+    every index, pan in old kitchen.pans { kitchen.pans[index].rocks_like(pan) }
+  }
+
   @at = at.on_sheet(20.0)
   press = @press else return
   match press.grip {
     some(:fire(offset)) => kitchen.move_fire(@at + offset)
-    some(:pan(index, offset)) => kitchen.move_pan(index, @at + offset)
+    some(:pan(index, offset)) => kitchen.move_pan(index, @at + offset, is_paused: is_paused)
     none => {}
   }
 }

@@ -53,6 +53,50 @@ test "the tongs can lift the saucepan by its middle" {
   expect kitchen.pans[0].vessel.at == Point(470.0, 150.0)
 }
 
+// The tongs have hold of a sound saucepan of beet, which has been on the fire for two seconds.
+fn gripping_beet_pan() -> (Hand, Kitchen) {
+  var kitchen = Kitchen(Job { recipe: [(:beet, 1400)], holes: [] })
+  var hand = Hand(:tongs, Point(450.0, 200.0))
+  wait(2 * 60, edit hand, edit kitchen)
+  hand.press_down(edit kitchen)
+  (hand, kitchen)
+}
+
+// Drags it to the right, and counts the drops that are on the paper ten seconds later.
+fn spilled_by_drag(steps: Int, stride: F64, is_paused: Bool) -> Int {
+  var (hand, kitchen) = gripping_beet_pan()
+  for _ in 0..steps {
+    hand.move_to(hand.at + Point(stride, 0.0), edit kitchen, is_paused: is_paused)
+    if not is_paused { wait(1, edit hand, edit kitchen) }
+  }
+
+  expect kitchen.pans[0].vessel.at.x == 450.0 + F64(steps) * stride
+  wait(10 * 60, edit hand, edit kitchen)
+  kitchen.ledger().on_paper
+}
+
+test spilled_by_drag {
+  100, 2.0, true  => 0
+  5, 40.0, true   => 0
+  100, 2.0, false => 0
+  5, 40.0, false  => 18
+}
+
+test "rocking that began before a pause goes on after it, though the pan was moved meanwhile" {
+  var (hand, kitchen) = gripping_beet_pan()
+  for _ in 0..5 {
+    hand.move_to(hand.at + Point(40.0, 0.0), edit kitchen)
+    wait(1, edit hand, edit kitchen)
+  }
+
+  for stride in [-200.0, 100.0, 100.0] {
+    hand.move_to(hand.at + Point(stride, 0.0), edit kitchen, is_paused: true)
+  }
+
+  wait(10 * 60, edit hand, edit kitchen)
+  expect kitchen.ledger().on_paper == 18
+}
+
 // Five sound pans. The milk pan is close under the saucepan, and the fire is close beside it.
 fn crowded_kitchen() -> Kitchen {
   var kitchen = Kitchen(Job { recipe: [], holes: [] })

@@ -290,17 +290,21 @@ pub fn Kitchen.move_fire(edit self, to: Point) {
 }
 
 // A falling drop that the pan runs into is smeared on the paper.
-pub fn Kitchen.move_pan(edit self, index: Size, to: Point) {
+pub fn Kitchen.move_pan(edit self, index: Size, to: Point, is_paused: Bool = false) {
   // Whatever is still falling or sinking inside the pan goes with it.
   claim every stuff: Stuff {
     count_enclosed(@room.falling, @pans[index].vessel, stuff)
       >= count_inside(old @room.falling, old @pans[index].vessel, stuff)
   }
 
+  claim if is_paused {
+    every place, pan in old @pans { @pans[place].rocks_like(pan) }
+  }
+
   before = @pans[index].vessel
   moved = before.hung_at(to)
   if not hanging.has_room(moved, @pans, @fire.at) { return }
-  @pans[index].move_to(moved.at)
+  @pans[index].move_to(moved.at, is_paused: is_paused)
   drops = replace(edit @room.falling, [])
   for done, drop in drops {
     invariant every sort: Sort {

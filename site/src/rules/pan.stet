@@ -248,13 +248,14 @@ pub fn Pan.punch(edit self, index: Size) {
   @sway += 0.8
 }
 
-// The soup lags behind a pan that's moved, and a hasty move slops it.
-pub fn Pan.move_to(edit self, at: Point) {
+// The soup lags behind a pan that's moved, and a hasty move slops it. A move during a pause takes
+// none of the soup's time, so it has no haste.
+pub fn Pan.move_to(edit self, at: Point, is_paused: Bool = false) {
   claim every sort: Sort { @count(sort) == (old self).count(sort) }
 
   shift = at - @vessel.at
   @vessel.at = at
-  @sway -= shift.x.clamp(-40.0, 40.0) * 0.06
+  if not is_paused { @sway -= shift.x.clamp(-40.0, 40.0) * 0.06 }
   for index in 0..@spots.size { @spots[index].at = @vessel.spot(index).at }
 }
 

@@ -29,6 +29,10 @@ pub spec fn Pan.can_hold(self, soup: Tally) -> Bool {
     and @vessel.height() * F64(soup.total()) / F64(capacity) + @tilt.abs() <= @vessel.height()
 }
 
+pub spec fn Pan.rocks_like(self, other: Pan) -> Bool {
+  identical(@tilt, other.tilt) and identical(@sway, other.sway)
+}
+
 proof fn less_soup_fits(pan: Pan, more: Tally, less: Tally) {
   require less.total() <= more.total()
   claim if pan.can_hold(more) { pan.can_hold(less) }
