@@ -1,5 +1,8 @@
 import test_tabs { BrowserTab, css, wait }
-import ./helpers { color_on, hold_with, open_workshop, point_at, solder_first_saucepan, tap_with }
+import ./helpers {
+  color_on, hold_with, open_on_fourth_saucepan, open_workshop, point_at, solder_first_saucepan,
+  tap_with,
+}
 
 with test_tabs
 
@@ -109,4 +112,17 @@ test "a pour on the sheet goes on, though the focus and the mouse leave a hole's
   tab.hover("Pause")
   wait(1s)
   expect figures(tab).sum() > poured + 4
+}
+
+fn places(tab: BrowserTab) -> List<Text> {
+  tab.texts(css(".hole span")).map(entry => Text(entry.cut(':').0))
+}
+
+test "holes that would share a name are numbered, and the others aren't" {
+  set_time_limit(2m)
+  expect places(open_on_fourth_saucepan()) == [
+    "Left wall 1", "Left wall 2", "Left floor", "Mid floor", "Right floor 1", "Right floor 2",
+    "Right wall",
+  ]
+  expect places(open_workshop()) == ["Left wall", "Mid floor", "Right floor", "Right wall"]
 }
