@@ -1,5 +1,5 @@
 import ./rules/room { Room }
-import ./rules/vessel { Vessel }
+import ./rules/vessel { Model, Vessel }
 
 fn holed_pan(patch: Patch?, heat: F64, wetness: F64, weight: Size) -> Pan {
   var pan =
@@ -63,5 +63,22 @@ test "what a note says of any patch is borne out by the next tick" {
     "weeping" => is_unharmed and spot.seepage > 0.0
     "holding" => is_unharmed and spot.seepage == 0.0
     else => false
+  }
+}
+
+test "however a pan is holed, each place names one hole, or else numbers them all in order" (
+  model: Model,
+  punches: List<u8>,
+) {
+  var pan = Pan(Vessel { model, at: Point(450.0, 500.0) }, Tally())
+  for punch in punches { pan.punch(Int(punch) % pan.spots.size) }
+  names = note_on(pan).holes.map(hole => hole.place)
+  for place in ["Left wall", "Left floor", "Mid floor", "Right floor", "Right wall"] {
+    there = names.filter(name => name.starts_with(place))
+    if there.size == 1 {
+      expect there[0] == place
+    } else {
+      expect there == List.filled_by(there.size, index => "{place} {index + 1}")
+    }
   }
 }
