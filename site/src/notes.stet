@@ -25,8 +25,18 @@ pub fn note_on(pan: Pan) -> PanNote {
     name: capitalized(pan.vessel.model.noun),
     state: state_of(pan),
     contents: contents_of(pan),
-    holes,
+    holes: numbered(holes),
   }
+}
+
+// Holes that would share a name are numbered from 1, in the order that they're listed.
+fn numbered(holes: [HoleNote]) -> List<HoleNote> {
+  List.filled_by(holes.size, index => {
+    hole = holes[index]
+    is_shared = holes.count(other => other.place == hole.place) > 1
+    number = holes[..index].count(other => other.place == hole.place) + 1
+    if is_shared { HoleNote { ..hole, place: "{hole.place} {number}" } } else { hole }
+  })
 }
 
 fn state_of(pan: Pan) -> Text {
