@@ -442,3 +442,20 @@ test "the punch knocks solder out" {
   kitchen.punch(under_the_hole)
   expect (kitchen.pans[0].soup.of(:solder), kitchen.pans[0].open_holes()) == (4, 1)
 }
+
+test "barley that has sunk is part of the soup, and doesn't lodge in a hole that's punched under it" {
+  var kitchen = leaking_at([])
+  for _ in 0..4 { kitchen.pour(:barley, in_the_soup) }
+  kitchen.run(2)
+  kitchen.punch(under_the_hole)
+  kitchen.run(8)
+  expect (kitchen.pans[0].soup.of(:barley), kitchen.pans[0].open_holes()) == (4, 1)
+}
+
+test "a newly hung pan keeps a drop that it's hung around" {
+  var kitchen = Kitchen(Job { recipe: [], holes: [] })
+  kitchen.pour(:tomato, fully_hung().pans[1].vessel.at + Point(0.0, 40.0))
+  expect kitchen.hang_pan()
+  kitchen.run(1)
+  expect kitchen.pans[1].soup == Tally.from([(:tomato, 1)])
+}
