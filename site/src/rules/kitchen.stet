@@ -24,8 +24,8 @@ pub type Kitchen {
   claim every sort: Sort { @poured.count(sort) == count_all(@pans, @room, sort) }
   // Nothing else can balance the account by changing what it says was poured.
   claim every method except [pour, dab] { @poured == old @poured }
-  // Only time takes anything out of a soup.
-  claim every method except [advance, advance_pans] {
+  // Only time takes anything out of a soup, apart from tipping it back into the saucepan.
+  claim every method except [advance, advance_pans, tip_back] {
     @pans.size >= old @pans.size
       and every index, pan in old @pans { @pans[index].soup.has_all_of(pan.soup) }
   }
@@ -342,4 +342,28 @@ pub fn Kitchen.hang_pan(edit self) -> Bool {
   vessel = hanging.place_for(model, @pans, @fire.at) else return false
   @pans.push(Pan(vessel, Tally()))
   true
+}
+
+pub fn Kitchen.has_caught_soup(self) -> Bool { @pans[1..].any(pan => pan.soup.total() > 0) }
+
+// Empties every other pan's soup into the saucepan. What doesn't fit spills at the next tick.
+pub fn Kitchen.tip_back(edit self) {
+  // Tipping neither makes nor loses a drop of any stuff, and they all end up in the saucepan.
+  claim every stuff: Stuff {
+    @pans[0].soup.of(stuff) == (old @pans).sum(pan => pan.soup.of(stuff))
+  }
+
+  claim every index in 1..@pans.size { @pans[index].soup.total() == 0 }
+
+  // Patches and falling drops stay where they are, as does everything else.
+  claim @pans.size == old @pans.size and every index, pan in @pans {
+    identical(pan, Pan { ..old @pans[index], soup: pan.soup, heat: pan.heat })
+  }
+
+  claim identical(@room, old @room) and identical(@fire, old @fire)
+
+  for index in 1..@pans.size {
+    caught = replace(edit @pans[index].soup, Tally())
+    @pans[0].mix_in(caught, @pans[index].heat)
+  }
 }

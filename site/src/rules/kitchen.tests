@@ -459,3 +459,50 @@ test "a newly hung pan keeps a drop that it's hung around" {
   kitchen.run(1)
   expect kitchen.pans[1].soup == Tally.from([(:tomato, 1)])
 }
+
+// Sound pans, each with a soup at some heat. The first is the saucepan.
+fn with_soups(soups: [(Tally, F64)]) -> Kitchen {
+  var kitchen = Kitchen(Job { recipe: [], holes: [] })
+  for index, (soup, heat) in soups {
+    if index > 0 { expect kitchen.hang_pan() }
+    kitchen.pans[index].soup = soup
+    kitchen.pans[index].heat = heat
+    kitchen.poured.add_all(soup)
+  }
+
+  kitchen
+}
+
+test "tipping brings the caught soup back, solids and all, and he tastes it" {
+  caught = Tally.from([(:saffron, 199), (:rivet, 1)])
+  var kitchen = with_soups([(Tally.from([(:beet, 1000)]), 90.0), (caught, 30.0)])
+  ledger = kitchen.ledger()
+  expect kitchen.has_caught_soup()
+  expect taste(spoonful(kitchen.pans[0].soup), 90.0).words == "Beet."
+  kitchen.tip_back()
+  expect (kitchen.pans[0].soup.total(), kitchen.pans[0].heat) == (1200, 80.0)
+  expect kitchen.pans[1].soup == Tally() and not kitchen.has_caught_soup()
+  expect kitchen.ledger() == ledger
+  expect taste(spoonful(kitchen.pans[0].soup), 80.0).words == "Beet. Some saffron and rivet."
+}
+
+test "what's tipped back and doesn't fit goes over the rim" {
+  var kitchen =
+    with_soups([(Tally.from([(:beet, 1700)]), 60.0), (Tally.from([(:beet, 300)]), 60.0)])
+  kitchen.tip_back()
+  kitchen.advance()
+  expect (kitchen.pans[0].soup.total(), kitchen.ledger().falling) == (1800, 200)
+  kitchen.run(5)
+  expect (kitchen.pans[0].soup.total(), kitchen.ledger().on_paper) == (1800, 200)
+}
+
+test "tipped heats average by number of drops, whichever pans are empty" {
+  drops = [each(0, 1000), each(0, 300), each(0, 1), each(0, 150), each(0, 40)]
+  heats = [90.0, 30.0, 100.0, 55.0, 20.0]
+  var kitchen = with_soups(List.filled_by(5, at => (Tally.from([(:leek, drops[at])]), heats[at])))
+  kitchen.tip_back()
+  var warmth = 0.0
+  for at in 0..5 { warmth += F64(drops[at]) * heats[at] }
+  expected = if drops.sum() == 0 { 90.0 } else { warmth / F64(drops.sum()) }
+  expect kitchen.pans[0].heat.is_near(expected, 0.000001)
+}

@@ -237,6 +237,15 @@ pub fn Pan.stir_in(edit self, drop: Drop) {
   @heat += (drop.heat - @heat) / F64(@soup.total())
 }
 
+// Takes in a whole soup at once. The two heats average by number of drops.
+pub fn Pan.mix_in(edit self, soup: Tally, heat: F64) {
+  claim every stuff: Stuff { @soup.of(stuff) == (old @soup).of(stuff) + soup.of(stuff) }
+  claim every sort: Sort { @count(sort) == (old self).count(sort) + soup.count(sort) }
+
+  @soup.add_all(soup)
+  if soup.total() > 0 { @heat += (heat - @heat) * F64(soup.total()) / F64(@soup.total()) }
+}
+
 // Makes a hole, or knocks out its patch, or else widens it.
 pub fn Pan.punch(edit self, index: Size) {
   claim every sort: Sort { @count(sort) == (old self).count(sort) }

@@ -58,6 +58,13 @@ pub fn Tally.add(edit self, stuff: Stuff, drops: Size) {
   @counts[Int(stuff)] += drops
 }
 
+pub fn Tally.add_all(edit self, more: Tally) {
+  claim every stuff: Stuff { @of(stuff) == (old self).of(stuff) + more.of(stuff) }
+  claim every sort: Sort { @count(sort) == (old self).count(sort) + more.count(sort) }
+
+  for index, drops in more.counts { @counts[index] += drops }
+}
+
 pub fn Tally.remove_one(edit self, stuff: Stuff) {
   proved require @of(stuff) > 0
   claim @of(stuff) == old @of(stuff) - 1
