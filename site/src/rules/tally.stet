@@ -48,6 +48,13 @@ pub fn Tally.liquid(self) -> Int {
   Stuff.all.sum(stuff => if stuff.is_liquid() { @of(stuff) } else { 0 })
 }
 
+// How many drops the two have in common, stuff by stuff.
+pub fn Tally.shared_with(self, other: Tally) -> Int {
+  claim 0 <= result <= @total()
+
+  Stuff.all.sum(stuff => min(other.of(stuff), @of(stuff)))
+}
+
 pub fn Tally.add(edit self, stuff: Stuff, drops: Size) {
   claim @of(stuff) == old @of(stuff) + drops
   claim every other: Stuff { other == stuff or @of(other) == (old self).of(other) }
