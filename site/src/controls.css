@@ -16,7 +16,7 @@ button:not(.primary) {
   color: var(--ink);
 }
 
-button:not(.primary):hover {
+button:not(.primary):enabled:hover {
   border-color: var(--ink);
 }
 

@@ -2,6 +2,7 @@
 import icons { Icon }
 import widgets/dialog
 import ./bell
+import ./handover { Question, Settlement }
 import ./keepsake { Keepsake }
 import ./workshop
 
@@ -25,26 +26,33 @@ fn ask_for_next_job() {
 }
 
 pub view Controls() {
+  live is_idle = workshop.is_handed_back
+
   <div class="controls">
-    <button class="primary" on.click={ring()}>
+    <button class="primary" disabled={@is_idle} on.click={ring()}>
       <Icon name={icons.concierge_bell}/>"Ring for lunch"
     </button>
-    <button disabled={not workshop.has_spare_pan} on.click={workshop.hang_pan()}>
+    <button disabled={@is_idle or not workshop.has_spare_pan} on.click={workshop.hang_pan()}>
       <Icon name={icons.cooking_pot}/>"Hang a pan"
     </button>
-    <button on.click={workshop.toggle_pause()}>
+    <button id="pause" on.click={workshop.toggle_pause()}>
       if workshop.is_paused {
         <Icon name={icons.play}/>"Carry on"
       } else {
         <Icon name={icons.pause}/>"Pause"
       }
     </button>
-    <button class="keep" on.click={workshop.admire(true)}>
+    <button disabled={@is_idle} on.click={workshop.offer_saucepan()}>
+      <Icon name={icons.hand_coins}/>"Hand it back"
+    </button>
+    <button class="keep" disabled={@is_idle} on.click={workshop.admire(true)}>
       <Icon name={icons.image_down}/>"Keep the painting"
     </button>
-    <button on.click={await ask_for_fresh_paper()}>"Fresh paper"</button>
-    <button on.click={await ask_for_next_job()}>"Next saucepan"</button>
+    <button disabled={@is_idle} on.click={await ask_for_fresh_paper()}>"Fresh paper"</button>
+    <button disabled={@is_idle} on.click={await ask_for_next_job()}>"Next saucepan"</button>
   </div>
   if workshop.is_admiring { <Keepsake/> }
+  if workshop.stage is :asking { <Question/> }
+  if workshop.stage is :billed(receipt) { <Settlement receipt={receipt}/> }
   <dialog.ConfirmDialog/>
 }

@@ -1,4 +1,4 @@
-import test_tabs { BrowserTab, TestColor, css, open_blank_tab, wait }
+import test_tabs { BrowserTab, TestColor, becomes_true, css, open_blank_tab, wait }
 
 // Few frames make for quick tests, and the kitchen keeps the same time at any rate.
 pub fn open_workshop() -> BrowserTab {
@@ -55,4 +55,14 @@ pub fn solder_first_saucepan(tab: BrowserTab) {
       tab.click(css(".hole:nth-of-type({hole})"))
     }
   }
+}
+
+pub fn hand_back(tab: BrowserTab) {
+  for button in ["Hand it back", "Hand it over"] { tab.click(button) }
+}
+
+// Returns all that the receipt says.
+pub fn wait_for_receipt(tab: BrowserTab) -> Text {
+  expect becomes_true(12s, () => tab.count(css(".slip")) == 1)
+  tab.texts(css(".slip .paper"))[0]
 }

@@ -65,7 +65,13 @@ p, small {
   border-color: var(--beet);
 }
 
-.hole:hover {
+/* The entries are still worth reading while he watches. */
+.hole:disabled {
+  opacity: 1;
+  cursor: default;
+}
+
+.hole:enabled:hover {
   background: var(--wall);
 }
 

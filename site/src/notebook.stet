@@ -47,6 +47,7 @@ view HoleReport(hole: HoleNote) {
   <button
     class="plain hole"
     class.open={hole.is_open}
+    disabled={workshop.is_handed_back}
     aria-description="Press to use: {labels.name_of(workshop.held)}"
     on.pointerenter={gestures.point_out(hole.at)}
     on.pointerleave={gestures.stop_pointing()}

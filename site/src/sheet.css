@@ -59,6 +59,13 @@ canvas {
   width: max(48%, 19rem);
 }
 
+.speech.countdown {
+  width: max(22%, 7.5rem);
+  font-size: clamp(0.85rem, 2.8cqw, 1.5rem);
+  font-variant-numeric: lining-nums tabular-nums;
+  text-align: center;
+}
+
 .speech::after {
   content: "";
   position: absolute;

@@ -40,7 +40,9 @@ fn run(pen: Pen, grain_pen: Pen) {
     scene.clear(pen)
     scene.draw(pen, workshop.kitchen, workshop.lunch else Lunch(), workshop.hand.at)
     wisps.draw(pen, workshop.kitchen.room.tick)
-    if gestures.shows_hand { scene.draw_hand(pen, workshop.hand, workshop.kitchen) }
+    if gestures.shows_hand and not workshop.is_handed_back {
+      scene.draw_hand(pen, workshop.hand, workshop.kitchen)
+    }
   }
 }
 
@@ -90,6 +92,12 @@ pub view Sheet() {
         </div>
       }
     </div>
+    if workshop.stage is :watched(watch) {
+      <div class="speech countdown" role="timer">
+        <small>"I am watching."</small>
+        <strong>{watch.seconds_left().with_noun("second", "seconds")}</strong>
+      </div>
+    }
     <p class="caption" role="status">{workshop.caption}</p>
   </div>
 }

@@ -40,7 +40,7 @@ span {
   white-space: nowrap;
 }
 
-button:hover canvas {
+button:enabled:hover canvas {
   transform: translateY(-3px);
 }
 

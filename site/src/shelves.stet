@@ -21,6 +21,7 @@ view Shelf(title: Str, stock: [Item]) {
       for index, item in stock key index {
         <button
           class="plain"
+          disabled={workshop.is_handed_back}
           aria-pressed={item == workshop.held}
           on.click={workshop.pick_up(item)}
         >

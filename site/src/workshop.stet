@@ -1,22 +1,28 @@
 // The page's state, and all that a person can do to it.
+import ./receipt { Receipt, receipt_for }
 import ./remarks { remark_on }
 import ./rules/hand { Hand, Item }
-import ./rules/job { jobs }
+import ./rules/job { Job, jobs }
 import ./rules/kitchen { Kitchen }
 import ./rules/lunch { Lunch }
 import ./rules/point { Point }
 import ./rules/room { Report }
 import ./rules/tally { Tally }
 import ./rules/verdict { Verdict }
+import ./rules/watch { Watch }
 
 // The pan has already been leaking for a while when the tinker gets to it.
 const head_start_ticks = 12 * 60
 
 const invitation = "The saucepan leaks. Try some cheese on one of its holes."
 
-var job_number = 0
+// How far the job has got. The tinker is asked before he hands the saucepan back.
+pub type Stage = mending | asking | watched(Watch) | billed(Receipt)
+
+var job_number: Size = 0
 var was_mended = false
 
+pub var stage = Stage.mending
 pub var kitchen = opening_scene(0)
 pub var hand = Hand(:supply(:cheese), Point(420.0, 330.0))
 pub var is_paused = false
@@ -31,24 +37,22 @@ pub var verdicts = Map<Int, Verdict>()
 pub var sheet_number = 0
 pub var painted = Tally()
 
-pub live is_still = @is_paused or @is_admiring
+pub live is_still = @is_paused or @is_admiring or @stage is :asking | :billed(_)
+pub live is_handed_back = @stage is :watched(_) | :billed(_)
 pub live held = @hand.item
 pub live has_spare_pan = @kitchen.spare_pan() is not none
 
-fn opening_scene(number: Int) -> Kitchen {
-  var fresh = Kitchen(jobs[number % jobs.size])
+fn job(number: Size) -> Job { jobs[number % jobs.size] }
+
+fn opening_scene(number: Size) -> Kitchen {
+  var fresh = Kitchen(job(number))
   for _ in 0..head_start_ticks { fresh.advance() }
   fresh
 }
 
 // Lets some ticks pass, and returns what has happened.
 pub fn advance(ticks: Int) -> List<Report> {
-  for _ in 0..ticks {
-    @hand.advance(edit @kitchen)
-    @kitchen.advance()
-    advance_lunch()
-  }
-
+  for _ in 0..ticks { tick() }
   reports = @kitchen.take_reports()
   for report in reports {
     if report.what is :stained(stuff) { @painted.add(stuff, 1) }
@@ -57,6 +61,23 @@ pub fn advance(ticks: Int) -> List<Report> {
 
   notice_mending()
   reports
+}
+
+fn tick() {
+  match edit @stage {
+    :mending => {
+      @hand.advance(edit @kitchen)
+      @kitchen.advance()
+      advance_lunch()
+    }
+    :watched(watch) => {
+      watch.advance(edit @kitchen)
+      if watch.is_over() {
+        @stage = :billed(receipt_for(@job_number, job(@job_number), @kitchen.pans[0], watch))
+      }
+    }
+    :asking | :billed(_) => {}
+  }
 }
 
 fn notice_mending() {
@@ -93,6 +114,7 @@ pub fn pick_up(item: Item) { @hand = Hand(item, @hand.at) }
 pub fn move_hand(at: Point) { @hand.move_to(at, edit @kitchen, is_paused: @is_still) }
 
 pub fn press() {
+  if @stage is not :mending { return }
   if @caption == invitation { @caption = "" }
   @hand.press_down(edit @kitchen)
 }
@@ -119,6 +141,21 @@ pub fn hang_pan() {
 pub fn toggle_pause() { @is_paused = not @is_paused }
 pub fn admire(is_looking: Bool) { @is_admiring = is_looking }
 
+pub fn offer_saucepan() {
+  let_go()
+  @stage = :asking
+}
+
+pub fn keep_mending() { @stage = :mending }
+
+pub fn hand_back(should_tip: Bool) {
+  if should_tip { @kitchen.tip_back() }
+  @stage = :watched(Watch(@kitchen.pans[0]))
+  @lunch = none
+  @is_paused = false
+  say("He takes out his watch. The tinker may touch nothing.")
+}
+
 pub fn lay_fresh_paper() {
   @sheet_number += 1
   @painted = Tally()
@@ -126,6 +163,7 @@ pub fn lay_fresh_paper() {
 
 pub fn take_next_job() {
   @job_number += 1
+  @stage = :mending
   @kitchen = opening_scene(@job_number)
   @lunch = none
   @verdicts = Map()

@@ -243,7 +243,9 @@ pub fn Pan.mix_in(edit self, soup: Tally, heat: F64) {
   claim every sort: Sort { @count(sort) == (old self).count(sort) + soup.count(sort) }
 
   @soup.add_all(soup)
-  if soup.total() > 0 { @heat += (heat - @heat) * F64(soup.total()) / F64(@soup.total()) }
+  if soup.total() > 0 {
+    @heat += (heat - @heat) * F64(soup.total()) / F64(@soup.total())
+  }
 }
 
 // Makes a hole, or knocks out its patch, or else widens it.
