@@ -19,6 +19,9 @@ data Puddle { at: Point, radius: F64, depth: F64, pigment: Color }
 var puddles: List<Puddle> = []
 var has_time_passed = false
 
+var has_paints = false
+var is_soaking = false
+
 pub var pictures_shown = 0
 
 pub fn lay_sheet(grain_pen: Pen) {
@@ -60,9 +63,13 @@ pub fn let_time_pass() { @has_time_passed = true }
 pub fn paint(wash_pen: Pen) {
   wash_pen.clear_rect(0, 0, cells_across, cells_across)
   var kept = await worker.keep(() => blank_sheet()) else panic("the paints couldn't be loaded")
+  @has_paints = true
+  on_exit(() => @has_paints = false)
   show(wash_pen, await kept.run((edit wash) => wash.picture()))
   loop {
+    @is_soaking = false
     await until @has_time_passed or not @puddles.is_empty()
+    @is_soaking = true
     fresh = replace(edit @puddles, [])
     should_advance = replace(edit @has_time_passed, false)
     if await kept.run((edit wash) => soak(edit wash, fresh, should_advance)) is some(pixels) {
@@ -70,6 +77,9 @@ pub fn paint(wash_pen: Pen) {
     }
   }
 }
+
+// Waits until every stain so far is on the canvas, unless there are no paints to wait for.
+pub fn catch_up() { await until not @has_paints or (@puddles.is_empty() and not @is_soaking) }
 
 // Returns the new picture, or none if it hasn't changed.
 fn soak(edit wash: Wash, fresh: [Puddle], should_advance: Bool) -> List<u8>? {

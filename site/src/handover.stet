@@ -1,5 +1,7 @@
 // The two dialogs that end a job: the question before he watches, and the receipt after.
 import widgets/dialog
+import ./keepsake
+import ./picture { Picture }
 import ./receipt { Receipt }
 import ./slip { Slip }
 import ./workshop
@@ -34,15 +36,33 @@ pub view Question() {
 }
 
 pub view Settlement(receipt: Receipt) {
+  var picture: Picture? = none
+  var is_ready = false
+
+  task write_up {
+    @picture = await keepsake.take_picture()
+    @is_ready = true
+  }
+
+  fn download(painting: Picture) {
+    Files.download(painting.full)
+    keepsake.count_as_kept()
+  }
+
   fn close() {
     workshop.take_next_job()
     Window.focus("scene")
   }
 
+  if not @is_ready { return }
+
   // A stray press on the sheet mustn't close it, so it isn't a plain Dialog.
   <dialog.AlertDialog class="settlement" aria-label="Receipt" on.close={close()}>
-    <Slip receipt={receipt}/>
+    <Slip receipt={receipt} picture={@picture}/>
     <div class="row">
+      if @picture is some(painting) {
+        <button on.click={download(painting)}>"Download the painting"</button>
+      }
       <button class="primary end" on.click={close()}>"Close"</button>
     </div>
   </dialog.AlertDialog>

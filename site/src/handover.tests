@@ -1,6 +1,7 @@
 import test_tabs { BrowserTab, css, role, wait }
 import ./helpers {
-  hand_back, open_workshop, point_at, solder_first_saucepan, tap_with, wait_for_receipt,
+  color_on, hand_back, open_workshop, point_at, solder_first_saucepan, tap_with, wait_for_receipt,
+  width_of,
 }
 
 with test_tabs
@@ -148,4 +149,28 @@ test "a finger that's still pouring when it's handed back pours no more" {
   wait(1s)
   tab.finger_up()
   expect tab.texts(css(".ledger h2")) == poured
+}
+
+test "the receipt has the painting as it stood, and closing it brings fresh paper" {
+  set_time_limit(4m)
+  tab = open_workshop()
+  solder_first_saucepan(tab)
+  wait(3s)
+
+  // A rivet doesn't run as paint does, so the sheet will look the same in ten seconds.
+  for button in ["Fresh paper", "Change the paper"] { tab.click(button) }
+  tap_with(tab, "Rivet", 750.0, 100.0)
+  wait(400ms)
+  for button in ["Keep the painting", "Download", "Close"] { tab.click(button) }
+  hand_back(tab)
+  _ = wait_for_receipt(tab)
+  expect tab.name_of(css(".slip img")) == "Study in rivet"
+  expect color_on(tab, "#grain", 750.0, 100.0).a > 200
+  tab.click("Download the painting")
+  tab.press("escape")
+  wait(1s)
+  files = tab.downloads()
+  expect files.map(file => file.name) == ["Study in rivet.png", "Study in rivet.png"]
+  expect width_of(files[1]) == 2000 and files[0].body == files[1].body
+  expect color_on(tab, "#grain", 750.0, 100.0).a < 30
 }

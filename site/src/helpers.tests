@@ -1,4 +1,4 @@
-import test_tabs { BrowserTab, TestColor, becomes_true, css, open_blank_tab, wait }
+import test_tabs { BrowserTab, TestColor, TestFile, becomes_true, css, open_blank_tab, wait }
 
 // Few frames make for quick tests, and the kitchen keeps the same time at any rate.
 pub fn open_workshop() -> BrowserTab {
@@ -66,3 +66,6 @@ pub fn wait_for_receipt(tab: BrowserTab) -> Text {
   expect becomes_true(12s, () => tab.count(css(".slip")) == 1)
   tab.texts(css(".slip .paper"))[0]
 }
+
+// A PNG gives its width at this offset.
+pub fn width_of(png: TestFile) -> u32? { png.body.be32(16) }

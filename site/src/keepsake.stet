@@ -6,6 +6,7 @@ import ./drawing/print
 import ./drawing/scene
 import ./easel
 import ./notes { chief_ingredients }
+import ./picture { Picture, as_png, blank_canvas, picture_of }
 import ./rules/lunch { Lunch }
 import ./workshop
 
@@ -20,11 +21,11 @@ live subtitle = "Soup on paper, {workshop.painted.total().with_noun("drop", "dro
 // A painting, as it stood when its sheet had so many drops on it.
 data Stage { sheet: Int, drops: Int }
 
-var downloaded: Stage? = none
+var kept: Stage? = none
 live stage = Stage { sheet: workshop.sheet_number, drops: workshop.painted.total() }
 
 task guard_the_painting {
-  run while @stage.drops > 0 and @downloaded != some(@stage)
+  run while @stage.drops > 0 and @kept != some(@stage)
 
   await router.ask_before_leaving("Leave without keeping the painting?")
 }
@@ -38,6 +39,16 @@ fn paint(canvas: HTMLCanvasElement, shows_workshop: Bool) {
     }
   })
 }
+
+// The painting as it stands, once the last drops have soaked in.
+pub fn take_picture() -> Picture? {
+  await easel.catch_up()
+  canvas = blank_canvas(print.width, print.height)
+  paint(canvas, false)
+  await picture_of(canvas, @title)
+}
+
+pub fn count_as_kept() { @kept = @stage }
 
 pub view Keepsake() {
   var shows_workshop = false
@@ -55,8 +66,8 @@ pub view Keepsake() {
     picture = await document.element("canvas#print").blob("image/png")
     @has_failed = picture is none
     if picture is some(blob) {
-      Files.download(File([blob], "{@title}.png", type: "image/png"))
-      @downloaded = printed
+      Files.download(as_png(blob, @title))
+      @kept = printed
     }
   }
 

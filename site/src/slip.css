@@ -96,3 +96,9 @@ dl .total {
   text-transform: uppercase;
   rotate: -4deg;
 }
+
+img {
+  width: 100%;
+  aspect-ratio: 100 / 107;
+  box-shadow: 0 1px 4px rgb(58 44 37 / 0.4);
+}

@@ -1,8 +1,9 @@
 // A receipt, on the tinker's own billhead.
+import ./picture { Picture }
 import ./receipt { Receipt, in_pence }
 
 // It takes the focus, so that it's read from the top, and a key that's still down presses nothing.
-pub view Slip(receipt: Receipt) {
+pub view Slip(receipt: Receipt, picture: Picture?) {
   <article class="slip" tabindex="0" autofocus aria-label="Saucepan No. {receipt.job_number + 1}">
     <div class="paper">
       <header>
@@ -35,5 +36,10 @@ pub view Slip(receipt: Receipt) {
         if receipt.total > 0 { "Paid, with thanks" } else { "Nothing to pay" }
       </p>
     </div>
+    if picture is some(painting) {
+      <img file={painting.full} alt={painting.title}/>
+    } else {
+      <p>"This browser couldn't make the painting into a file."</p>
+    }
   </article>
 }

@@ -74,6 +74,7 @@ fn tick() {
       watch.advance(edit @kitchen)
       if watch.is_over() {
         @stage = :billed(receipt_for(@job_number, job(@job_number), @kitchen.pans[0], watch))
+        say("He tastes it, and the tinker writes out the bill.")
       }
     }
     :asking | :billed(_) => {}

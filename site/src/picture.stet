@@ -1,0 +1,32 @@
+// A painting that has been made into files: one at full size, and one for the daybook's list.
+import browser
+
+const small_width = 200
+
+pub data Picture { title: Text, full: File, small: File }
+
+// Gives none if the browser can't make the files.
+pub fn picture_of(canvas: HTMLCanvasElement, title: Text) -> Picture? {
+  reduced = blank_canvas(small_width, small_width * canvas.height / canvas.width)
+  pen = try reduced.get_context("2d")
+  pen.image_smoothing_quality = :high
+  pen.draw_image(canvas, 0, 0, reduced.width, reduced.height)
+  full = try await canvas.blob("image/png")
+  small = try await reduced.blob("image/png")
+  Picture(title, full, small)
+}
+
+pub fn Picture.new(title: Str, full: Blob, small: Blob) -> Picture {
+  Picture { title, full: as_png(full, title), small: as_png(small, title) }
+}
+
+pub fn as_png(contents: Blob, title: Str) -> File {
+  File([contents], "{title}.png", type: "image/png")
+}
+
+pub fn blank_canvas(width: Int, height: Int) -> HTMLCanvasElement {
+  canvas = document.create_element("canvas")
+  canvas.width = width
+  canvas.height = height
+  canvas
+}
