@@ -4,6 +4,7 @@ import ./controls { Controls }
 import ./notebook { Notebook }
 import ./sheet { Sheet }
 import ./shelves { Shelves }
+import ./workshop
 
 const config = site.Config { wasm: ["site/src/painting/wash"] }
 
@@ -20,10 +21,12 @@ view Page() {
       </p>
     </header>
     <Shelves/>
-    <Sheet/>
-    <aside class="notes">
-      <Controls/>
-      <Notebook/>
-    </aside>
+    if workshop.stage is not :opening {
+      <Sheet/>
+      <aside class="notes">
+        <Controls/>
+        <Notebook/>
+      </aside>
+    }
   </main>
 }

@@ -27,3 +27,16 @@
   padding: 12px 0;
   background: var(--wall);
 }
+
+.saving {
+  flex: 1 1 14rem;
+  margin: 0;
+  color: var(--faint-ink);
+  font-style: italic;
+}
+
+.saving.failed {
+  color: var(--beet);
+  font-style: normal;
+  font-weight: 700;
+}

@@ -1,5 +1,6 @@
 // The two dialogs that end a job: the question before he watches, and the receipt after.
 import widgets/dialog
+import ./daybook
 import ./keepsake
 import ./picture { Picture }
 import ./receipt { Receipt }
@@ -38,32 +39,55 @@ pub view Question() {
 pub view Settlement(receipt: Receipt) {
   var picture: Picture? = none
   var is_ready = false
+  var is_entered = false
+  var is_downloaded = false
 
+  // The receipt waits for this, so whoever has seen it can leave at once and lose nothing.
   task write_up {
     @picture = await keepsake.take_picture()
+    if @picture is some(painting) { @is_entered = await daybook.enter(receipt, painting) }
+    if @is_entered { keepsake.count_as_kept() }
     @is_ready = true
   }
 
   fn download(painting: Picture) {
     Files.download(painting.full)
     keepsake.count_as_kept()
+    @is_downloaded = true
   }
 
-  fn close() {
+  action close() {
+    skip if running
+
+    if not @is_entered and not @is_downloaded {
+      detail = "It isn't in the daybook, and hasn't been downloaded."
+      if not await dialog.confirm("Lose this painting?", detail: detail, accept: "Lose it", is_destructive: true) {
+        return
+      }
+    }
+
     workshop.take_next_job()
     Window.focus("scene")
   }
 
-  if not @is_ready { return }
+  // It steps aside for the question, since Escape would close both, and so ask again.
+  if not @is_ready or close.running { return }
 
   // A stray press on the sheet mustn't close it, so it isn't a plain Dialog.
   <dialog.AlertDialog class="settlement" aria-label="Receipt" on.close={close()}>
     <Slip receipt={receipt} picture={@picture}/>
     <div class="row">
+      if @is_entered {
+        <p class="saving">"Entered in the daybook."</p>
+      } else {
+        <p class="saving failed" role="alert">
+          "This receipt wasn't saved in the daybook. The browser's storage may be full."
+        </p>
+      }
       if @picture is some(painting) {
         <button on.click={download(painting)}>"Download the painting"</button>
       }
-      <button class="primary end" on.click={close()}>"Close"</button>
+      <button class="primary" on.click={close()}>"Close"</button>
     </div>
   </dialog.AlertDialog>
 }

@@ -69,3 +69,23 @@ pub fn wait_for_receipt(tab: BrowserTab) -> Text {
 
 // A PNG gives its width at this offset.
 pub fn width_of(png: TestFile) -> u32? { png.body.be32(16) }
+
+// Hands the saucepan back and closes its receipt, and returns what that said.
+pub fn finish_job(tab: BrowserTab) -> Text {
+  hand_back(tab)
+  receipt = wait_for_receipt(tab)
+  tab.click("Close")
+  receipt
+}
+
+pub fn reload(tab: BrowserTab) {
+  tab.reload()
+  wait(600ms)
+}
+
+// Counts from 1, and goes by how much soup each saucepan comes with.
+pub fn saucepan_on_the_fire(tab: BrowserTab) -> Int? {
+  ["1,460", "1,480", "1,504", "1,570"]
+    .find_where(drops => tab.texts(css(".ledger h2")) == ["All {drops} drops"])
+    .map(index => index + 1)
+}

@@ -1,4 +1,5 @@
 // What a receipt says. It's all words and figures, so it reads the same if the rules ever change.
+import json { Json }
 import ./notes { chief_ingredients, note_on }
 import ./rules/aside { Mood }
 import ./rules/bill { Bill, bill_for, holes_of, price_of_a_hole }
@@ -24,6 +25,7 @@ pub data Receipt {
   remark: Text?,
   total: Int,
 }
+pub Receipt is Json
 
 pub fn receipt_for(job_number: Size, job: Job, saucepan: Pan, watch: Watch) -> Receipt {
   brought = Tally.from(job.recipe)

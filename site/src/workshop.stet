@@ -1,4 +1,5 @@
 // The page's state, and all that a person can do to it.
+import ./daybook
 import ./receipt { Receipt, receipt_for }
 import ./remarks { remark_on }
 import ./rules/hand { Hand, Item }
@@ -16,13 +17,13 @@ const head_start_ticks = 12 * 60
 
 const invitation = "The saucepan leaks. Try some cheese on one of its holes."
 
-// How far the job has got. The tinker is asked before he hands the saucepan back.
-pub type Stage = mending | asking | watched(Watch) | billed(Receipt)
+// How far the job has got. The page is `opening` until the daybook has said which job this is.
+pub type Stage = opening | mending | asking | watched(Watch) | billed(Receipt)
 
 var job_number: Size = 0
 var was_mended = false
 
-pub var stage = Stage.mending
+pub var stage = Stage.opening
 pub var kitchen = opening_scene(0)
 pub var hand = Hand(:supply(:cheese), Point(420.0, 330.0))
 pub var is_paused = false
@@ -48,6 +49,15 @@ fn opening_scene(number: Size) -> Kitchen {
   var fresh = Kitchen(job(number))
   for _ in 0..head_start_ticks { fresh.advance() }
   fresh
+}
+
+task open_up {
+  if await daybook.newest() is some(entry) {
+    @job_number = entry.receipt.job_number + 1
+    @kitchen = opening_scene(@job_number)
+  }
+
+  @stage = :mending
 }
 
 // Lets some ticks pass, and returns what has happened.
@@ -77,7 +87,7 @@ fn tick() {
         say("He tastes it, and the tinker writes out the bill.")
       }
     }
-    :asking | :billed(_) => {}
+    :opening | :asking | :billed(_) => {}
   }
 }
 

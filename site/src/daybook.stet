@@ -1,0 +1,53 @@
+// The daybook, as it's kept in the browser. Each entry is one file under a key of its own, so it's
+// saved whole or not at all, and no tab ever writes over another's.
+import browser
+import json { Json }
+import page
+import ./picture { Picture }
+import ./receipt { Receipt }
+
+// A key is this, then the entry's place in the book, and then a random id.
+pub const prefix = "daybook/"
+
+const digits = 10
+
+// A file has the size of its heading in `digits` digits, the heading, the small picture, and then
+// the full one.
+data Heading { receipt: Receipt, title: Text, small_size: Size }
+Heading is Json { is_saved = true }
+
+pub data Entry { key id: Text, receipt: Receipt, picture: Picture }
+
+// Returns false if the browser wouldn't save it.
+pub fn enter(receipt: Receipt, picture: Picture) -> Bool {
+  files = await Storage.files(prefix) else return false
+  place = (files.filter_map(((id, _)) => place_of(id)).max() else 0) + 1
+  heading =
+    json.encode(Heading { receipt, title: picture.title, small_size: Files.size(picture.small) })
+  file = File([heading.size.zero_pad(digits), heading, picture.small, picture.full], "entry")
+  await Storage.set_file("{prefix}{place.zero_pad(digits)}-{page.uuid()}", file)
+}
+
+fn place_of(id: Str) -> Int? { (try id.strip_prefix(prefix)).cut('-').0.to_int() }
+
+// Gives none if the file is damaged.
+fn entry_in(id: Text, file: File) -> Entry? {
+  length = try (try await Files.read_text(Files.slice(file, 0, digits))).to_int()
+  small_at = digits + length
+  text = try await Files.read_text(Files.slice(file, digits, small_at))
+  heading = try json.try_decode<Heading>(text)
+  if heading.small_size > Files.size(file) - small_at { return none }
+  full_at = small_at + heading.small_size
+  (small, full) =
+    (Files.slice(file, small_at, full_at), Files.slice(file, full_at, Files.size(file)))
+  Entry { id, receipt: heading.receipt, picture: Picture(heading.title, full, small) }
+}
+
+pub fn newest() -> Entry? {
+  files = try await Storage.files(prefix)
+  for (id, file) in reverse files {
+    if await entry_in(id, file) is some(entry) { return entry }
+  }
+
+  none
+}
