@@ -4,6 +4,7 @@ import widgets/dialog
 import ./bell
 import ./handover { Question, Settlement }
 import ./keepsake { Keepsake }
+import ./leaves { Leaves }
 import ./workshop
 
 fn ring() {
@@ -45,6 +46,9 @@ pub view Controls() {
     <button disabled={@is_idle} on.click={workshop.offer_saucepan()}>
       <Icon name={icons.hand_coins}/>"Hand it back"
     </button>
+    <button disabled={@is_idle} on.click={workshop.read_daybook(true)}>
+      <Icon name={icons.book_open}/>"Daybook"
+    </button>
     <button class="keep" disabled={@is_idle} on.click={workshop.admire(true)}>
       <Icon name={icons.image_down}/>"Keep the painting"
     </button>
@@ -52,6 +56,7 @@ pub view Controls() {
     <button disabled={@is_idle} on.click={await ask_for_next_job()}>"Next saucepan"</button>
   </div>
   if workshop.is_admiring { <Keepsake/> }
+  if workshop.is_reading { <Leaves/> }
   if workshop.stage is :asking { <Question/> }
   if workshop.stage is :billed(receipt) { <Settlement receipt={receipt}/> }
   <dialog.ConfirmDialog/>

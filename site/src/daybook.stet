@@ -51,3 +51,22 @@ pub fn newest() -> Entry? {
 
   none
 }
+
+// The newest entry is first. `damaged` counts those that couldn't be read.
+pub data Book { entries: List<Entry>, damaged: Int }
+
+pub fn Book.takings(self) -> Int { @entries.sum(entry => entry.receipt.total) }
+
+// Gives none if the browser refuses.
+pub fn whole_book() -> Book? {
+  files = try await Storage.files(prefix)
+  var entries = List<Entry>()
+  for (id, file) in reverse files {
+    if await entry_in(id, file) is some(entry) { entries.push(entry) }
+  }
+
+  Book { damaged: files.size - entries.size, entries }
+}
+
+// Returns false if the browser refuses.
+pub fn tear_out(id: Str) -> Bool { await Storage.set_file(id, none) }

@@ -79,7 +79,9 @@ pub fn paint(wash_pen: Pen) {
 }
 
 // Waits until every stain so far is on the canvas, unless there are no paints to wait for.
-pub fn catch_up() { await until not @has_paints or (@puddles.is_empty() and not @is_soaking) }
+pub fn catch_up() {
+  await until not @has_paints or (@puddles.is_empty() and not @is_soaking)
+}
 
 // Returns the new picture, or none if it hasn't changed.
 fn soak(edit wash: Wash, fresh: [Puddle], should_advance: Bool) -> List<u8>? {

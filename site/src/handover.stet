@@ -1,4 +1,5 @@
 // The two dialogs that end a job: the question before he watches, and the receipt after.
+import page
 import widgets/dialog
 import ./daybook
 import ./keepsake
@@ -14,7 +15,7 @@ pub view Question() {
   fn accept() {
     workshop.hand_back(@should_tip)
     Window.focus("pause")
-    Window.scroll_into_view("scene")
+    if page.rect("#scene") is some(sheet) and sheet.y < 0.0 { Window.scroll_into_view("scene") }
   }
 
   <dialog.AlertDialog
@@ -61,7 +62,12 @@ pub view Settlement(receipt: Receipt) {
 
     if not @is_entered and not @is_downloaded {
       detail = "It isn't in the daybook, and hasn't been downloaded."
-      if not await dialog.confirm("Lose this painting?", detail: detail, accept: "Lose it", is_destructive: true) {
+      if not await dialog.confirm(
+        "Lose this painting?",
+        detail: detail,
+        accept: "Lose it",
+        is_destructive: true,
+      ) {
         return
       }
     }

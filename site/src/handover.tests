@@ -107,7 +107,7 @@ fn meddle(tab: BrowserTab) {
     press_on(tab, button)
   }
 
-  for button in ["Fresh paper", "Next saucepan"] { press_on(tab, button) }
+  for button in ["Daybook", "Fresh paper", "Next saucepan"] { press_on(tab, button) }
   expect tab.texts(css("button:enabled")) == ["Pause"]
   expect tab.count(css("dialog")) == 0
   point_at(tab, 420.0, 315.0)

@@ -61,9 +61,10 @@ pub fn hand_back(tab: BrowserTab) {
   for button in ["Hand it back", "Hand it over"] { tab.click(button) }
 }
 
-// Returns all that the receipt says.
+// Returns all that the receipt says. The browser makes its picture in real time, for which the
+// page's clock doesn't wait, so this allows far longer than he watches.
 pub fn wait_for_receipt(tab: BrowserTab) -> Text {
-  expect becomes_true(12s, () => tab.count(css(".slip")) == 1)
+  expect becomes_true(5m, () => tab.count(css(".slip")) == 1)
   tab.texts(css(".slip .paper"))[0]
 }
 

@@ -25,7 +25,10 @@ pub data Receipt {
   remark: Text?,
   total: Int,
 }
+
 pub Receipt is Json
+
+pub fn Receipt.heading(self) -> Text { "Saucepan No. {@job_number + 1}, of {@soup}" }
 
 pub fn receipt_for(job_number: Size, job: Job, saucepan: Pan, watch: Watch) -> Receipt {
   brought = Tally.from(job.recipe)

@@ -5,6 +5,7 @@
   align-items: start;
   color: var(--ink);
   outline: none;
+  scroll-margin: 16px;
 }
 
 /* It has a printed border, and is torn from a pad along its foot. */

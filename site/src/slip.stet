@@ -4,13 +4,13 @@ import ./receipt { Receipt, in_pence }
 
 // It takes the focus, so that it's read from the top, and a key that's still down presses nothing.
 pub view Slip(receipt: Receipt, picture: Picture?) {
-  <article class="slip" tabindex="0" autofocus aria-label="Saucepan No. {receipt.job_number + 1}">
+  <article class="slip" tabindex="0" autofocus aria-label={receipt.heading()}>
     <div class="paper">
       <header>
         <h3>"The Tinker"</h3>
         <p>"Pots, pans & kettles mended with the soup in"</p>
       </header>
-      <p class="job"><b>"Saucepan No. {receipt.job_number + 1}"</b>", of {receipt.soup}"</p>
+      <p class="job"><b>{receipt.heading()}</b></p>
       <dl class="holes">
         for hole in receipt.holes {
           <div>

@@ -28,6 +28,7 @@ pub var kitchen = opening_scene(0)
 pub var hand = Hand(:supply(:cheese), Point(420.0, 330.0))
 pub var is_paused = false
 pub var is_admiring = false
+pub var is_reading = false
 pub var caption: Text = invitation
 pub var lunch: Lunch? = none
 
@@ -38,7 +39,7 @@ pub var verdicts = Map<Int, Verdict>()
 pub var sheet_number = 0
 pub var painted = Tally()
 
-pub live is_still = @is_paused or @is_admiring or @stage is :asking | :billed(_)
+pub live is_still = @is_paused or @is_admiring or @is_reading or @stage is :asking | :billed(_)
 pub live is_handed_back = @stage is :watched(_) | :billed(_)
 pub live held = @hand.item
 pub live has_spare_pan = @kitchen.spare_pan() is not none
@@ -151,6 +152,7 @@ pub fn hang_pan() {
 
 pub fn toggle_pause() { @is_paused = not @is_paused }
 pub fn admire(is_looking: Bool) { @is_admiring = is_looking }
+pub fn read_daybook(is_open: Bool) { @is_reading = is_open }
 
 pub fn offer_saucepan() {
   let_go()
