@@ -57,10 +57,15 @@ table expression(mood: Mood) -> Str {
   :appalled => "M-33 -156 l8 -4 M-27 -117 q0 -12 8 -12 q8 0 8 12 Z"
 }
 
-pub fn draw_customer(pen: Pen, mood: Mood) {
+pub fn draw_body(pen: Pen) {
   ink.placed(pen, seat, 0.0, () => {
     ink.sketch(pen, chair, width: 1.5)
     ink.sketch(pen, body, width: 1.8)
+  })
+}
+
+pub fn draw_head(pen: Pen, mood: Mood) {
+  ink.placed(pen, seat, 0.0, () => {
     ink.sketch(pen, head, width: 1.6)
     for x in [-28.0, -8.0] { ink.dot(pen, Point(x, -151.0), 2.3, ink.ink) }
     ink.sketch(pen, [Shape(expression(mood))])
