@@ -1,14 +1,35 @@
 .notebook {
-  display: grid;
-  grid-template-columns: repeat(auto-fill, minmax(210px, 1fr));
-  gap: 14px 24px;
   min-height: 0;
-  padding: 12px;
   overflow-y: auto;
   background: var(--paper);
   box-shadow: 0 1px 2px rgb(58 44 37 / 0.3);
   font-variant-numeric: lining-nums tabular-nums;
   scrollbar-width: thin;
+  scroll-padding-bottom: 2rem;
+}
+
+.pages {
+  display: grid;
+  grid-template-columns: repeat(auto-fill, minmax(210px, 1fr));
+  gap: 14px 24px;
+  padding: 12px;
+}
+
+/* It lies over the foot of the notebook, and adds nothing to its length. */
+p.more {
+  position: sticky;
+  bottom: 0;
+  display: flex;
+  align-items: center;
+  justify-content: center;
+  gap: 4px;
+  height: 1.7rem;
+  margin-top: -1.7rem;
+  border-top: 1px solid var(--rule);
+  background: var(--paper);
+  box-shadow: 0 -8px 8px var(--paper);
+  color: var(--beet);
+  font-weight: 700;
 }
 
 dl, dd, h3, p {

@@ -1,26 +1,49 @@
 // The tinker's notebook, which accounts for every drop and reports on every hole.
+import browser
+import icons { Icon }
 import ./gestures
 import ./labels
 import ./notes { HoleNote, PanNote, note_on }
 import ./rules/verdict { Verdict }
 import ./workshop
 
+// This much of the notebook's foot is blank, in pixels.
+const bottom_padding = 12.0
+
 live ledger = workshop.kitchen.ledger()
 live pan_notes = workshop.kitchen.pans.map(pan => note_on(pan))
 
 pub view Notebook() {
-  <div class="notebook">
-    <section class="ledger">
-      <h2>"All {@ledger.poured.with_commas()} drops"</h2>
-      <dl>
-        <Entry label="In a pan" drops={@ledger.in_pans}/>
-        <Entry label="On the paper" drops={@ledger.on_paper}/>
-        <Entry label="Gone as steam" drops={@ledger.as_steam}/>
-        <Entry label="On the way down" drops={@ledger.falling}/>
-      </dl>
-    </section>
-    for index, note in @pan_notes {
-      <PanReport note={note} verdict={workshop.verdicts.get(index)}/>
+  var has_more = false
+
+  fn measure(book: Element) {
+    @has_more = F64(book.scroll_height - book.client_height) - book.scroll_top > bottom_padding
+  }
+
+  fn follow(book: HTMLElement) {
+    observer = ResizeObserver(_ => measure(book))
+    observer.observe(book)
+    if book.first_element_child is some(pages) { observer.observe(pages) }
+    book.on_scroll(_ => measure(book))
+  }
+
+  <div class="notebook" role="region" aria-label="Notebook" tabindex="0" on.mount={follow(element)}>
+    <div class="pages">
+      <section class="ledger">
+        <h2>"All {@ledger.poured.with_commas()} drops"</h2>
+        <dl>
+          <Entry label="In a pan" drops={@ledger.in_pans}/>
+          <Entry label="On the paper" drops={@ledger.on_paper}/>
+          <Entry label="Gone as steam" drops={@ledger.as_steam}/>
+          <Entry label="On the way down" drops={@ledger.falling}/>
+        </dl>
+      </section>
+      for index, note in @pan_notes {
+        <PanReport note={note} verdict={workshop.verdicts.get(index)}/>
+      }
+    </div>
+    if @has_more {
+      <p class="more">"Scroll for more"<Icon name={icons.chevrons_down}/></p>
     }
   </div>
 }

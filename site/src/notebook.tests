@@ -1,4 +1,4 @@
-import test_tabs { BrowserTab, css, wait }
+import test_tabs { BrowserTab, becomes_true, css, wait }
 import ./helpers {
   color_on, hold_with, open_on_fourth_saucepan, open_workshop, point_at, solder_first_saucepan,
   tap_with,
@@ -125,4 +125,26 @@ test "holes that would share a name are numbered, and the others aren't" {
     "Right wall",
   ]
   expect places(open_workshop()) == ["Left wall", "Mid floor", "Right floor", "Right wall"]
+}
+
+test "a notebook that runs out of sight says so, until its last pan shows" {
+  set_time_limit(2m)
+  tab = open_workshop()
+  tab.resize(1280, 800)
+  tab.click("Pause")
+  expect not tab.is_visible("Scroll for more")
+  for _ in 0..4 { tab.click("Hang a pan") }
+  expect becomes_true(5s, () => tab.is_visible("Scroll for more"))
+  book = tab.bounding_box(css(".notebook"))
+  expect book.overlaps(tab.bounding_box(css(".more")))
+  expect not book.overlaps(tab.bounding_box(css(".pan:last-child p")))
+  tab.press_in(css(".notebook"), "end")
+  expect becomes_true(1m, () => not tab.is_visible("Scroll for more"))
+  expect book.overlaps(tab.bounding_box(css(".pan:last-child p")))
+  tab.press("home")
+  expect becomes_true(1m, () => tab.is_visible("Scroll for more"))
+
+  // On a phone it's the page that scrolls.
+  tab.resize(390, 800)
+  expect becomes_true(5s, () => not tab.is_visible("Scroll for more"))
 }
