@@ -25,10 +25,13 @@ const chair: List<Shape> = [
   Shape("M-44 5 H52 q6 6 0 12 H-44 q-6 -6 0 -12 Z", fill: "#b8504c"),
 ]
 
-const body: List<Shape> = [
+const legs: List<Shape> = [
   Shape("M30 -22 L-50 -26 Q-68 -24 -67 -6 L-60 78 H-42 L-38 5 H36 Z", fill: "#8d8c92"),
   Shape("M-56 -14 L-53 76 M-46 -4 L-47 76"),
   Shape("M-41 76 H-61 L-62 83 Q-86 86 -88 96 H-40 Z", fill: "#33292c"),
+]
+
+const body: List<Shape> = [
   Shape("M-20 -114 Q-62 -78 -50 -24 Q-10 -14 10 6 L44 4 Q58 -76 20 -116 Z", fill: coat),
   Shape(
     "M-24 -116 Q-56 -84 -50 -44 L-14 -36 Q0 -76 12 -114 Z M12 -114 l18 -12 l-2 12 l14 2 l-14 6 Z",
@@ -57,15 +60,16 @@ table expression(mood: Mood) -> Str {
   :appalled => "M-33 -156 l8 -4 M-27 -117 q0 -12 8 -12 q8 0 8 12 Z"
 }
 
-pub fn draw_body(pen: Pen) {
+pub fn draw_chair_and_legs(pen: Pen) {
   ink.placed(pen, seat, 0.0, () => {
     ink.sketch(pen, chair, width: 1.5)
-    ink.sketch(pen, body, width: 1.8)
+    ink.sketch(pen, legs, width: 1.8)
   })
 }
 
-pub fn draw_head(pen: Pen, mood: Mood) {
+pub fn draw_top_half(pen: Pen, mood: Mood) {
   ink.placed(pen, seat, 0.0, () => {
+    ink.sketch(pen, body, width: 1.8)
     ink.sketch(pen, head, width: 1.6)
     for x in [-28.0, -8.0] { ink.dot(pen, Point(x, -151.0), 2.3, ink.ink) }
     ink.sketch(pen, [Shape(expression(mood))])

@@ -26,7 +26,7 @@ pub fn draw(pen: Pen, kitchen: Kitchen, lunch: Lunch, gaze: Point) {
   for pan in kitchen.pans { pans.draw_chain(pen, pan.vessel) }
   ink.sketch(pen, beam, width: 1.4)
   tinker.draw_tinker(pen, kitchen.fire.at, gaze)
-  customer.draw_body(pen)
+  customer.draw_chair_and_legs(pen)
   flames.draw_fire(pen, kitchen.fire, seconds)
   for pan in kitchen.pans {
     pans.draw_pan(pen, pan, seconds)
@@ -34,8 +34,8 @@ pub fn draw(pen: Pen, kitchen: Kitchen, lunch: Lunch, gaze: Point) {
     for spot in pan.spots { patches.draw_patch(pen, spot, color, seconds) }
   }
 
-  // Only his head is in front of the pans, so that his face shows and he hides few holes.
-  customer.draw_head(pen, lunch.verdict?.aside.mood else :waiting)
+  // His top half is in front of the pans and the fire, so that his face always shows.
+  customer.draw_top_half(pen, lunch.verdict?.aside.mood else :waiting)
   customer.draw_spoon(pen, lunch, kitchen.pans)
   for drop in kitchen.room.falling { drops.draw_falling(pen, drop) }
 }
