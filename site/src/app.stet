@@ -1,12 +1,16 @@
 // Mending With the Soup In: patch a leaking saucepan while all that escapes paints a watercolor.
 import site
 import ./controls { Controls }
+import ./daybook
 import ./notebook { Notebook }
 import ./sheet { Sheet }
 import ./shelves { Shelves }
 import ./workshop
 
 const config = site.Config { wasm: ["site/src/painting/wash"] }
+
+// The page writes nothing to the browser's storage, except to make an entry or tear one out.
+claim never uses Storage.set except [daybook.enter, daybook.tear_out]
 
 view Page() {
   <main class="workshop light">

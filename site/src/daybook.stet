@@ -20,6 +20,10 @@ pub data Entry { key id: Text, receipt: Receipt, picture: Picture }
 
 // Returns false if the browser wouldn't save it.
 pub fn enter(receipt: Receipt, picture: Picture) -> Bool {
+  // It writes one entry at most, and says that it has only if the browser said so.
+  claim Storage.set_file.calls.size <= 1
+  claim if result { Storage.set_file returned true } else { Storage.set_file never returned true }
+
   files = await Storage.files(prefix) else return false
   place = (files.filter_map(((id, _)) => place_of(id)).max() else 0) + 1
   heading =
@@ -69,4 +73,8 @@ pub fn whole_book() -> Book? {
 }
 
 // Returns false if the browser refuses.
-pub fn tear_out(id: Str) -> Bool { await Storage.set_file(id, none) }
+pub fn tear_out(id: Str) -> Bool {
+  claim before Storage.set_file(written, file) { written == id and file is none }
+
+  await Storage.set_file(id, none)
+}

@@ -348,6 +348,8 @@ pub fn Kitchen.has_caught_soup(self) -> Bool { @pans[1..].any(pan => pan.soup.to
 
 // Empties every other pan's soup into the saucepan. What doesn't fit spills at the next tick.
 pub fn Kitchen.tip_back(edit self) {
+  require @pans.size > 0
+
   // Tipping neither makes nor loses a drop of any stuff, and they all end up in the saucepan.
   claim every stuff: Stuff {
     @pans[0].soup.of(stuff) == (old @pans).sum(pan => pan.soup.of(stuff))
@@ -363,6 +365,12 @@ pub fn Kitchen.tip_back(edit self) {
   claim identical(@room, old @room) and identical(@fire, old @fire)
 
   for index in 1..@pans.size {
+    invariant every stuff: Stuff {
+      @pans[0].soup.of(stuff) == (old @pans)[..index].sum(pan => pan.soup.of(stuff))
+    }
+
+    invariant every later in index..@pans.size { identical(@pans[later], old @pans[later]) }
+
     caught = replace(edit @pans[index].soup, Tally())
     @pans[0].mix_in(caught, @pans[index].heat)
   }

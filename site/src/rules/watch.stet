@@ -54,7 +54,7 @@ pub fn Watch.advance(edit self, edit kitchen: Kitchen) {
   @ticks += 1
   for index, spot in kitchen.pans[0].spots {
     // A patch of no age has lodged since this tick began, so the hole was open before it.
-    is_fresh = spot.bore > 0 and spot.patch?.age == some(0)
+    is_fresh = spot.bore > 0 and (spot.patch?.age else 0) < 1
     if spot.opening() > 0 or is_fresh { @sealed[index] = false }
   }
 }
