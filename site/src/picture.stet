@@ -11,9 +11,10 @@ pub fn picture_of(canvas: HTMLCanvasElement, title: Text) -> Picture? {
   pen = try reduced.get_context("2d")
   pen.image_smoothing_quality = :high
   pen.draw_image(canvas, 0, 0, reduced.width, reduced.height)
-  full = try await canvas.blob("image/png")
-  small = try await reduced.blob("image/png")
-  Picture(title, full, small)
+
+  // A busy browser puts off each of these for a second, so they wait together.
+  (full, small) = await all(() => canvas.blob("image/png"), () => reduced.blob("image/png"))
+  Picture(title, try full, try small)
 }
 
 pub fn Picture.new(title: Str, full: Blob, small: Blob) -> Picture {
