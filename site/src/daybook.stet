@@ -64,11 +64,10 @@ pub fn Book.takings(self) -> Int { @entries.sum(entry => entry.receipt.total) }
 // Gives none if the browser refuses.
 pub fn whole_book() -> Book? {
   files = try await Storage.files(prefix)
-  var entries = List<Entry>()
-  for (id, file) in reverse files {
-    if await entry_in(id, file) is some(entry) { entries.push(entry) }
-  }
 
+  // They're read all at once, since each wait can take as long as a frame.
+  found = await all_of(files.reversed(), ((id, file)) => entry_in(id, file))
+  entries = found.filter_map(entry => entry)
   Book { damaged: files.size - entries.size, entries }
 }
 

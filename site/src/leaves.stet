@@ -38,6 +38,10 @@ pub view Leaves() {
       is_destructive: true,
     ) {
       @has_failed_to_tear = not await daybook.tear_out(id)
+      if not @has_failed_to_tear and edit @book is some(book) {
+        book.entries.retain(entry => entry.id != id)
+      }
+
       @changes += 1
     }
   }
