@@ -32,10 +32,11 @@ button:not(.primary):enabled:hover {
 
 @media (min-width: 701px) and (max-width: 1100px) {
   .controls {
-    display: flex;
+    grid-template-columns: repeat(4, 1fr);
   }
 
-  button {
-    flex: auto;
+  .primary,
+  .keep {
+    grid-column: auto;
   }
 }
