@@ -124,17 +124,19 @@ fn meddle(tab: BrowserTab) {
 }
 
 test "while he watches, nothing that the tinker tries makes any difference" {
-  set_time_limit(4m)
-  var endings = List<List<Text>>()
-  for is_meddling in [false, true] {
-    tab = open_workshop()
+  set_time_limit(6m)
+
+  // Each has a browser of its own, so that they don't share a daybook.
+  var tabs = List<BrowserTab>()
+  for browser in ["patient", "meddling"] {
+    tab = open_workshop(browser: browser)
     tab.click("Pitch")
     hand_back(tab)
-    if is_meddling { meddle(tab) }
-    endings.push([wait_for_receipt(tab)] + tab.texts(css(".notebook, .advice")))
-    tab.close()
+    tabs.push(tab)
   }
 
+  meddle(tabs[1])
+  endings = tabs.map(tab => [wait_for_receipt(tab)] + tab.texts(css(".notebook, .advice")))
   expect endings[0] == endings[1]
 }
 

@@ -1,8 +1,8 @@
 import test_tabs { BrowserTab, TestColor, TestFile, becomes_true, css, open_blank_tab, wait }
 
 // Few frames make for quick tests, and the kitchen keeps the same time at any rate.
-pub fn open_workshop() -> BrowserTab {
-  tab = open_blank_tab()
+pub fn open_workshop(browser: Str = "tab") -> BrowserTab {
+  tab = open_blank_tab(browser: browser)
   tab.set_frame_rate(5)
   tab.visit("/")
   wait(600ms)
