@@ -38,8 +38,8 @@ pub view Notebook() {
           <Entry label="On the way down" drops={@ledger.falling}/>
         </dl>
       </section>
-      for index, note in @pan_notes {
-        <PanReport note={note} verdict={workshop.verdicts.get(index)}/>
+      for note in @pan_notes {
+        <PanReport note={note} verdict={workshop.verdicts.get(note.model)}/>
       }
     </div>
     if @has_more {

@@ -6,6 +6,7 @@ import ./rules/point { Point }
 import ./rules/spot { Spot }
 import ./rules/stuff { Stuff }
 import ./rules/tally { Tally }
+import ./rules/vessel { Model }
 import ./rules/words { capitalized }
 
 pub data HoleNote {
@@ -17,11 +18,18 @@ pub data HoleNote {
   is_open: Bool,
 }
 
-pub data PanNote { key name: Text, state: Text, contents: Text, holes: List<HoleNote> }
+pub data PanNote {
+  key model: Model,
+  name: Text,
+  state: Text,
+  contents: Text,
+  holes: List<HoleNote>,
+}
 
 pub fn note_on(pan: Pan) -> PanNote {
   holes = pan.spots.filter(spot => spot.bore > 0).map(spot => note_on_hole(spot, pan))
   PanNote {
+    model: pan.vessel.model,
     name: capitalized(pan.vessel.model.noun),
     state: state_of(pan),
     contents: contents_of(pan),

@@ -86,7 +86,7 @@ pub view Sheet() {
     <div aria-live="polite">
       if workshop.lunch is some(lunch) and lunch.verdict is some(verdict) {
         <div class="speech" class.lengthy={verdict.words.size + verdict.aside.words.size > 100}>
-          <small>"From the {workshop.kitchen.pans[lunch.pan].vessel.model.noun}"</small>
+          <small>"From the {lunch.pan.noun}"</small>
           <strong>"“{verdict.words}”"</strong>
           <span>{verdict.aside.words}</span>
         </div>

@@ -10,6 +10,7 @@ import ./rules/point { Point }
 import ./rules/room { Report }
 import ./rules/tally { Tally }
 import ./rules/verdict { Verdict }
+import ./rules/vessel { Model }
 import ./rules/watch { Watch }
 
 // The pan has already been leaking for a while when the tinker gets to it.
@@ -32,8 +33,8 @@ pub var is_reading = false
 pub var caption: Text = invitation
 pub var lunch: Lunch? = none
 
-// The verdict on each pan that was tasted at the last lunch, by the pan's position.
-pub var verdicts = Map<Int, Verdict>()
+// The verdict on each pan that was tasted at the last lunch.
+pub var verdicts = Map<Model, Verdict>()
 
 // The ledger counts what's on every sheet so far, and `painted` only what's on this one.
 pub var sheet_number = 0

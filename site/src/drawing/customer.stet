@@ -1,7 +1,7 @@
 // The customer, who waits on a very tall chair with his napkin already on.
 import ../rules/aside { Mood }
 import ../rules/lunch { Lunch }
-import ../rules/pan { Pan }
+import ../rules/pan { Pan, position_of }
 import ../rules/point { Point }
 import ../rules/spoon { flavors }
 import ../rules/vessel { Vessel }
@@ -78,7 +78,7 @@ pub fn draw_top_half(pen: Pen, mood: Mood) {
 
 // His spoon is telescopic, so he never has to leave his chair.
 pub fn draw_spoon(pen: Pen, lunch: Lunch, pans: [Pan]) {
-  vessel = pans[lunch.pan].vessel
+  vessel = pans[position_of(lunch.pan, pans)].vessel
   bowl = bowl_of_spoon(lunch.journey(), vessel)
   wrist = bowl_of_spoon(lunch.journey(), vessel, dips: false)
   elbow = Point(fist.x + (wrist.x - fist.x) * 0.3, wrist.y)

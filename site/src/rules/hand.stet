@@ -2,8 +2,10 @@
 import ./aim { Place }
 import ./fire { basket_half_width }
 import ./kitchen { Kitchen }
+import ./pan { position_of }
 import ./point { Point }
 import ./stuff { Stuff }
+import ./vessel { Model }
 
 pub type Item = supply(Stuff) | punch | rag | blowlamp | bellows | tongs
 
@@ -12,7 +14,7 @@ const longest_tap_ticks = 15
 const furthest_tap = 16.0
 
 // What the tongs have hold of, and where that is from them.
-type Grip = fire(offset: Point) | pan(index: Size, offset: Point)
+type Grip = fire(offset: Point) | pan(model: Model, offset: Point)
 
 type Press { from: Point, grip: Grip?, ticks: Int = 0, is_held: Bool = false }
 
@@ -42,7 +44,8 @@ pub fn Hand.move_to(edit self, at: Point, edit kitchen: Kitchen, is_paused: Bool
   press = @press else return
   match press.grip {
     some(:fire(offset)) => kitchen.move_fire(@at + offset)
-    some(:pan(index, offset)) => kitchen.move_pan(index, @at + offset, is_paused: is_paused)
+    some(:pan(model, offset)) =>
+      kitchen.move_pan(position_of(model, kitchen.pans), @at + offset, is_paused: is_paused)
     none => {}
   }
 }
@@ -105,7 +108,8 @@ fn grip_at(at: Point, kitchen: Kitchen) -> Grip? {
   if is_at_basket and not kitchen.is_in_a_pan(at) { return :fire(to_fire) }
 
   if aim.struck(kitchen.pans, at) is some(place) {
-    return :pan(place.pan, kitchen.pans[place.pan].vessel.at - at)
+    vessel = kitchen.pans[place.pan].vessel
+    return :pan(vessel.model, vessel.at - at)
   }
 
   if kitchen.fire.is_around(at) { :fire(to_fire) } else { none }

@@ -120,7 +120,7 @@ test "from anywhere inside a pan, the punch and the tongs go for that pan" {
       for down in 1..pan.vessel.model.down * 20 by 7 {
         at = Point(pan.vessel.left() + F64(across), pan.vessel.at.y + F64(down))
         expect Hand(:punch, at).target(kitchen)?.pan == some(index)
-        expect grip_at(at, kitchen) == some(:pan(index, pan.vessel.at - at))
+        expect grip_at(at, kitchen) == some(:pan(pan.vessel.model, pan.vessel.at - at))
       }
     }
   }

@@ -1,15 +1,16 @@
 // Lunch: the customer tastes his saucepan, and then each other pan that has anything in it.
-import ./pan { Pan }
+import ./pan { Pan, position_of }
 import ./spoon { spoonful }
 import ./tally { Tally }
 import ./verdict { Verdict, taste }
+import ./vessel { Model }
 
 const ticks_to_reach = 50
 const ticks_to_speak = 240
 const ticks_to_linger = 600
 
 pub type Lunch {
-  pub readonly pan: Size = 0,
+  pub readonly pan: Model = :saucepan,
   pub readonly spoon: Tally = Tally(),
   pub readonly verdict: Verdict? = none,
   heat: F64 = 0.0,
@@ -20,7 +21,7 @@ pub type Lunch {
   claim if @verdict is some(verdict) { verdict == taste(@spoon, @heat) }
 
 pub fn Lunch.new() -> Lunch {
-  claim result.pan == 0 and result.ticks == 0
+  claim result.pan == :saucepan and result.ticks == 0
 
   Lunch {}
 }
@@ -28,7 +29,9 @@ pub fn Lunch.new() -> Lunch {
 pub fn Lunch.advance(edit self, pans: [Pan]) {
   // He fills his spoon once at each pan, from that pan's soup as it is at that moment.
   claim if @ticks == ticks_to_reach {
-    @spoon == spoonful(pans[@pan].soup) and identical(@heat, pans[@pan].heat)
+    any pan in pans {
+      pan.vessel.model == @pan and @spoon == spoonful(pan.soup) and identical(@heat, pan.heat)
+    }
   }
 
   claim if @ticks > ticks_to_reach { @spoon == old @spoon and identical(@heat, old @heat) }
@@ -36,24 +39,36 @@ pub fn Lunch.advance(edit self, pans: [Pan]) {
 
   // When he has had his say, he goes on to the next pan that has anything in it, if there is one.
   spec has_spoken = old @ticks + 1 == 2 * ticks_to_reach + ticks_to_speak
-  claim if @pan != old @pan {
-    has_spoken and @pan > old @pan and pans[@pan].soup.total() > 0
-  }
-
-  claim every later in old @pan + 1..pans.size {
-    if has_spoken and pans[later].soup.total() > 0 { old @pan < @pan <= later }
-  }
+  claim @pan == if has_spoken { next_after(old @pan, pans) else old @pan } else { old @pan }
 
   @ticks += 1
   if @ticks == ticks_to_reach {
-    @spoon = spoonful(pans[@pan].soup)
-    @heat = pans[@pan].heat
+    pan = pans[position_of(@pan, pans)]
+    @spoon = spoonful(pan.soup)
+    @heat = pan.heat
   } else if @ticks == 2 * ticks_to_reach {
     @verdict = taste(@spoon, @heat)
   } else if @ticks == 2 * ticks_to_reach + ticks_to_speak {
-    skipped = pans[@pan + 1..].find_where(pan => pan.soup.total() > 0) else return
-    self = Lunch { pan: @pan + 1 + skipped }
+    next = next_after(@pan, pans) else return
+    self = Lunch { pan: next }
   }
+}
+
+// The next pan that has anything in it, in the notebook's order.
+fn next_after(model: Model, pans: [Pan]) -> Model? {
+  claim if result is some(next) {
+    Int(next) > Int(model) and any pan in pans { pan.vessel.model == next and pan.soup.total() > 0 }
+  }
+
+  claim every pan in pans {
+    if Int(pan.vessel.model) > Int(model) and pan.soup.total() > 0 {
+      result is some(next) and Int(next) <= Int(pan.vessel.model)
+    }
+  }
+
+  Model.all.first_where(later => {
+    Int(later) > Int(model) and pans.any(pan => pan.vessel.model == later and pan.soup.total() > 0)
+  })
 }
 
 pub fn Lunch.is_over(self) -> Bool {

@@ -1,6 +1,6 @@
 import ./point { Point }
 import ./stuff { Stuff }
-import ./vessel { Model, Vessel }
+import ./vessel { Vessel }
 
 const soups: List<Stuff> = [:leek, :beet, :saffron, :spinach, :cabbage]
 const verdicts: List<Text> = ["Leek.", "Beet.", "Saffron.", "Spinach.", "Blue cabbage."]
@@ -20,7 +20,7 @@ fn heard_at_lunch(pans: [Pan]) -> List<(Int, Verdict)> {
   for _ in 0..60 * 60 {
     was_silent = lunch.verdict is none
     lunch.advance(pans)
-    if was_silent and lunch.verdict is some(verdict) { heard.push((lunch.pan, verdict)) }
+    if was_silent and lunch.verdict is some(verdict) { heard.push((Int(lunch.pan), verdict)) }
     if lunch.is_over() { return heard }
   }
 
@@ -53,4 +53,10 @@ test "he tastes what fell in before he dipped, and not what fell in after" {
   }
 
   expect lunch.verdict?.words == words
+}
+
+test "he knows each pan, though one before it isn't hanging" {
+  pans = pans_with([true; 5]).filter(pan => pan.vessel.model is not :milk_pan | :mug)
+  expect heard_at_lunch(pans).map(((pan, verdict)) => (pan, verdict.words))
+    == [(0, "Leek."), (2, "Saffron."), (4, "Blue cabbage.")]
 }

@@ -8,7 +8,7 @@ import ./room { Drop, Motion, Room, count_at_height, room_heat }
 import ./spot { Spot }
 import ./stuff { Sort, Stuff, liquids }
 import ./tally { Tally }
-import ./vessel { Vessel }
+import ./vessel { Model, Vessel }
 
 part specs/pan
 
@@ -33,6 +33,13 @@ pub fn Pan.new(vessel: Vessel, soup: Tally) -> Pan {
   claim every sort: Sort { result.count(sort) == soup.count(sort) }
 
   Pan { vessel, spots: vessel.spots(), soup }
+}
+
+// A pan's position changes as others come and go, so whatever has to remember one keeps its model.
+pub fn position_of(model: Model, pans: [Pan]) -> Size {
+  claim result < pans.size and pans[result].vessel.model == model
+
+  pans.find_where(pan => pan.vessel.model == model) else panic("that pan isn't hanging")
 }
 
 pub fn Pan.drops(self) -> Int {
