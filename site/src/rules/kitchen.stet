@@ -5,9 +5,9 @@ import ./flight { Fate, carried, fate_of }
 import ./hanging
 import ./job { Job }
 import ./noise { jitter, scatter }
-import ./pan { Pan, landing_takes_nothing }
+import ./pan { Pan, landing_takes_nothing, position_of }
 import ./point { Point }
-import ./room { Drop, Motion, Report, Room, count_drops }
+import ./room { Drop, Motion, Report, Room, count_at_height, count_drops }
 import ./stuff { Sort, Stuff }
 import ./tally { Tally }
 import ./vessel { Model, Vessel }
@@ -24,23 +24,35 @@ pub type Kitchen {
   claim every sort: Sort { @poured.count(sort) == count_all(@pans, @room, sort) }
   // Nothing else can balance the account by changing what it says was poured.
   claim every method except [pour, dab] { @poured == old @poured }
-  // Only time takes anything out of a soup, apart from tipping it back into the saucepan.
-  claim every method except [advance, advance_pans, tip_back] {
+  // Only these two change which pans hang, and each claims that it leaves the others as they were.
+  claim every method except [hang_pan, take_down] {
+    @pans.size == old @pans.size
+      and every index, pan in old @pans { @pans[index].vessel.model == pan.vessel.model }
+  }
+  // Only time takes anything out of a hanging pan's soup, apart from tipping it back.
+  claim every method except [advance, advance_pans, tip_back, hang_pan, take_down] {
     @pans.size >= old @pans.size
       and every index, pan in old @pans { @pans[index].soup.has_all_of(pan.soup) }
   }
   // Only time, the punch or another patch takes a patch off, and each of those claims when it may.
-  claim every method except [advance, advance_pans, punch, pour, dab] {
+  claim every method except [advance, advance_pans, punch, pour, dab, hang_pan, take_down] {
     @pans.size >= old @pans.size
       and every index, pan in old @pans { @pans[index].keeps_patches_of(pan, none) }
   }
   // Only time or the punch takes solder off. No dab or pour does, and no drop that lands on it.
-  claim every method except [advance, advance_pans, punch] {
+  claim every method except [advance, advance_pans, punch, hang_pan, take_down] {
     @pans.size >= old @pans.size
       and every index, pan in old @pans { @pans[index].keeps_solder_of(pan) }
   }
-  // A pan keeps its place in the list, so a position always names the same one.
-  claim every index, pan in @pans { Int(pan.vessel.model) == index and pan.vessel.is_on_sheet() }
+  // The customer's saucepan is never taken down.
+  claim @pans.size > 0 and @pans[0].vessel.model == :saucepan
+  // The pans are in the order of their models, whenever they were hung, and none hangs twice.
+  claim every later in 0..@pans.size {
+    every earlier in 0..later {
+      Int(@pans[earlier].vessel.model) < Int(@pans[later].vessel.model)
+    }
+  }
+  claim every pan in @pans { pan.vessel.is_on_sheet() }
   // Of any two pans, the one that was hung or moved last kept clear of the other.
   claim every first in @pans {
     every second in @pans {
@@ -334,14 +346,62 @@ spec fn count_inside(drops: [Drop], vessel: Vessel, stuff: Stuff) -> Int {
   drops.count(drop => drop.stuff == stuff and vessel.contains(drop.motion.at))
 }
 
-pub fn Kitchen.spare_pan(self) -> Model? { Model.all.get(@pans.size) }
+pub fn Kitchen.is_hanging(self, model: Model) -> Bool {
+  @pans.any(pan => pan.vessel.model == model)
+}
+
+// The first pan that isn't hanging.
+pub fn Kitchen.spare_pan(self) -> Model? {
+  claim if result is some(spare) { not @is_hanging(spare) }
+  claim every model: Model {
+    @is_hanging(model) or (result is some(spare) and Int(spare) <= Int(model))
+  }
+
+  Model.all.first_where(model => not @is_hanging(model))
+}
 
 // Returns false if there's no pan to spare, or no room for it.
 pub fn Kitchen.hang_pan(edit self) -> Bool {
+  // The spare pan comes sound and empty, and nothing else changes.
+  claim if not result { identical(self, old self) }
+  claim if result {
+    (old self).spare_pan() is some(spare)
+      and @pans[Int(spare)].vessel.model == spare
+      and @pans[Int(spare)].is_as_new()
+      and identical(@pans[..Int(spare)] + @pans[Int(spare) + 1..], old @pans[..])
+  }
+
+  claim identical(@room, old @room) and identical(@fire, old @fire)
+
   model = @spare_pan() else return false
   vessel = hanging.place_for(model, @pans, @fire.at) else return false
-  @pans.push(Pan(vessel, Tally()))
+
+  // Every earlier model is hanging, so this is its place in the order.
+  @pans.insert(Int(model), Pan(vessel, Tally()))
   true
+}
+
+// Puts a pan back on the shelf. Whatever was in it or on it falls from where it hung.
+pub fn Kitchen.take_down(edit self, model: Model) {
+  require model != :saucepan and @is_hanging(model)
+  spec index = position_of(model, old @pans)
+
+  // Drops, tools and other pans only meet the pans in the list, and this one is no longer there.
+  claim not @is_hanging(model)
+
+  // The other pans hang where they did, with their soups, holes and patches.
+  claim identical(@pans[..], old @pans[..index] + old @pans[index + 1..])
+  claim identical(@fire, old @fire)
+
+  // Its soup leaves over the rim.
+  claim every stuff: Stuff {
+    pan = old @pans[index]
+    count_at_height(@room.falling, pan.vessel.at.y, stuff)
+      >= count_at_height(old @room.falling, pan.vessel.at.y, stuff) + pan.soup.of(stuff)
+  }
+
+  var pan = @pans.remove(position_of(model, @pans))
+  pan.empty_out(edit @room)
 }
 
 pub fn Kitchen.has_caught_soup(self) -> Bool { @pans[1..].any(pan => pan.soup.total() > 0) }

@@ -506,3 +506,97 @@ test "tipped heats average by number of drops, whichever pans are empty" {
   expected = if drops.sum() == 0 { 90.0 } else { warmth / F64(drops.sum()) }
   expect kitchen.pans[0].heat.is_near(expected, 0.000001)
 }
+
+fn beet_and_all_four() -> Kitchen {
+  var kitchen = leaking_at([])
+  for _ in 0..4 { expect kitchen.hang_pan() }
+  kitchen
+}
+
+fn Kitchen.models(self) -> List<Model> { @pans.map(pan => pan.vessel.model) }
+
+const in_the_skillet = Point { x: 450.0, y: 680.0 }
+const skillet_floor = Point { x: 440.0, y: 710.0 }
+
+test "the skillet is taken down, and no other pan moves" {
+  var kitchen = beet_and_all_four()
+  before = copy kitchen.pans
+  expect before[1..].map(pan => pan.vessel.at)
+    == [Point(450.0, 500.0), Point(450.0, 650.0), Point(450.0, 770.0), Point(290.0, 790.0)]
+  expect kitchen.spare_pan() is none
+  kitchen.take_down(:skillet)
+  expect kitchen.pans == [before[0], before[1], before[3], before[4]]
+  expect kitchen.spare_pan() == some(:skillet)
+}
+
+test "a pan that's been taken down catches no pour, dab or punch" {
+  var kitchen = beet_and_all_four()
+  kitchen.take_down(:skillet)
+  for _ in 0..10 { kitchen.pour(:saffron, in_the_skillet) }
+  kitchen.run(3)
+  expect kitchen.pans[position_of(:mug, kitchen.pans)].soup == Tally.from([(:saffron, 10)])
+  kitchen.dab(:saffron, in_the_skillet)
+  expect kitchen.room.paper == Tally.from([(:saffron, 1)])
+  before = copy kitchen
+  kitchen.punch(skillet_floor)
+  expect kitchen == before
+}
+
+test "a pan that's been taken down is out of the way of other pans, and of the fire" {
+  var kitchen = beet_and_all_four()
+  kitchen.move_pan(1, Point(450.0, 620.0))
+  kitchen.move_fire(Point(640.0, 660.0))
+  expect (kitchen.pans[1].vessel.at.y, kitchen.fire.at.y) == (500.0, 420.0)
+  kitchen.take_down(:skillet)
+  kitchen.move_pan(1, Point(450.0, 620.0))
+  kitchen.move_fire(Point(640.0, 660.0))
+  expect (kitchen.pans[1].vessel.at.y, kitchen.fire.at.y) == (620.0, 660.0)
+}
+
+test "pans come back in order, sound and empty, whichever went first" {
+  var kitchen = beet_and_all_four()
+  kitchen.punch(skillet_floor)
+  kitchen.dab(:rivet, skillet_floor)
+  kitchen.pour(:tomato, in_the_skillet)
+  kitchen.run(1)
+  expect (kitchen.pans[2].open_holes(), kitchen.pans[2].drops()) == (1, 2)
+  for model in each([Model.mug, :skillet], [Model.skillet, :mug]) { kitchen.take_down(model) }
+  expect kitchen.hang_pan()
+  expect kitchen.models() == [:saucepan, :milk_pan, :skillet, :basin]
+  kitchen.run(3)
+  expect kitchen.pans[2].drops() == 0 and kitchen.pans[2].spots.all(spot => spot.bore == 0)
+  expect kitchen.hang_pan() and not kitchen.hang_pan()
+  expect kitchen.models() == Model.all
+}
+
+test "all that's in a pan or on it falls when it's taken down, and none goes to the saucepan" {
+  caught = Tally.from([(:saffron, 199), (:leek, 30), (:rivet, 1)])
+  var kitchen = with_soups([(Tally(), 20.0), (caught, 30.0)])
+  for _ in 0..4 { kitchen.dab(:dough, kitchen.pans[1].spots[8].face()) }
+  kitchen.pour(:barley, kitchen.pans[1].vessel.at + Point(0.0, 40.0))
+  expect (kitchen.ledger().in_pans, kitchen.ledger().falling) == (234, 1)
+  kitchen.take_down(:milk_pan)
+  expect kitchen.ledger()
+    == Ledger { in_pans: 0, falling: 235, on_paper: 0, as_steam: 0, poured: 235 }
+  kitchen.run(3)
+  expect kitchen.room.paper == kitchen.poured
+}
+
+test "a pan below catches what's spilled from one that's taken down, still hot" {
+  var kitchen =
+    with_soups([(Tally(), 20.0), (Tally.from([(:saffron, 200)]), 80.0), (Tally(), 20.0)])
+  kitchen.move_pan(2, Point(600.0, 650.0))
+  kitchen.take_down(:milk_pan)
+
+  // Half goes over each side. It takes a second to fall, and then has a second to cool.
+  kitchen.run(2)
+  expect kitchen.pans[1].soup.of(:saffron) == 100 and kitchen.pans[1].heat > 60.0
+}
+
+test "a pan that's hung again at once doesn't get its old soup back" {
+  var kitchen = with_soups([(Tally(), 20.0), (Tally.from([(:saffron, 300)]), 30.0)])
+  kitchen.take_down(:milk_pan)
+  expect kitchen.hang_pan()
+  kitchen.run(3)
+  expect (kitchen.pans[1].drops(), kitchen.ledger().on_paper) == (0, 300)
+}

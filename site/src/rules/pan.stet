@@ -181,6 +181,29 @@ fn Pan.over_the_rim(self, tick: Int) -> Motion {
   }
 }
 
+// Spills all of the soup over the rim, and lets every patch fall off.
+pub fn Pan.empty_out(edit self, edit room: Room) {
+  claim every sort: Sort { room.count(sort) == (old room).count(sort) + (old self).count(sort) }
+
+  // None of the soup goes through the tin.
+  claim every kind: Stuff {
+    count_at_height(room.falling, @vessel.at.y, kind)
+      >= count_at_height(old room.falling, @vessel.at.y, kind) + (old @soup).of(kind)
+  }
+
+  // Each drop goes as if it had slopped a tick after the last, which makes blooms of one color.
+  var tick = room.tick
+  for stuff in Stuff.all {
+    while @soup.of(stuff) > 0 {
+      @soup.remove_one(stuff)
+      room.let_fall(Drop { stuff, heat: @heat, motion: @over_the_rim(tick) })
+      tick += 1
+    }
+  }
+
+  for edit spot in @spots { spot.shed(edit room) }
+}
+
 // Puts one drop on the outside of the tin, which a hand that's inside reaches by way of a hole. If
 // the drop doesn't stick it falls, unless that hole is sealed, which keeps it in the soup.
 pub fn Pan.dab(

@@ -190,7 +190,7 @@ fn Spot.give_way(edit self, cause: Cause, edit soup: Tally, edit room: Room) {
 }
 
 // Lets the patch, if there is one, fall off the outside.
-fn Spot.shed(edit self, edit room: Room) {
+pub fn Spot.shed(edit self, edit room: Room) {
   claim every sort: Sort {
     @count(sort) + room.count(sort) == (old self).count(sort) + (old room).count(sort)
   }

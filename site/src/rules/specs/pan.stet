@@ -22,6 +22,10 @@ pub spec fn Pan.is_tight(self) -> Bool {
   every spot in @spots { spot.is_tight() }
 }
 
+pub spec fn Pan.is_as_new(self) -> Bool {
+  @soup.total() == 0 and every spot in @spots { spot.bore == 0 and spot.patch is none }
+}
+
 // Whether a soup would stay below the rim, at this pan's tilt.
 pub spec fn Pan.can_hold(self, soup: Tally) -> Bool {
   capacity = @vessel.model.capacity
