@@ -1,5 +1,6 @@
 import ./rules/hand { Hand, Item }
 import ./rules/kitchen { Kitchen }
+import ./rules/lunch { Lunch }
 import ./rules/point { Point }
 
 const beet_job = Job { recipe: [(:beet, 1400)], holes: [14] }
@@ -124,4 +125,22 @@ test "a patch on sound tin, or a hole in another pan, isn't on the receipt" {
   expect kitchen.pans[1].open_holes() == 1
   receipt = handed_back(kitchen)
   expect receipt.holes.map(hole => hole.place) == ["Mid floor"] and receipt.total == 9
+}
+
+test "with the milk pan taken down, he tastes the skillet, and its soup is tipped back" {
+  var kitchen = Kitchen(Job { ..beet_job, holes: [] }), lunch = Lunch(), heard = List<Text>()
+  for _ in 0..2 { expect kitchen.hang_pan() }
+  kitchen.take_down(:milk_pan)
+  for _ in 0..100 { kitchen.pour(:saffron, Point(450.0, 680.0)) }
+  run(edit kitchen, 3)
+  while not lunch.is_over() {
+    was_silent = lunch.verdict is none
+    kitchen.advance()
+    lunch.advance(kitchen.pans)
+    if was_silent and lunch.verdict is some(said) { heard.push("{lunch.pan.noun}: {said.words}") }
+  }
+
+  expect heard == ["saucepan: Beet.", "skillet: Saffron."]
+  kitchen.tip_back()
+  expect handed_back(kitchen).verdict == "Beet. Some saffron."
 }

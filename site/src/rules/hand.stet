@@ -92,6 +92,11 @@ pub fn Hand.lift(edit self, edit kitchen: Kitchen) {
 // Ends a press that was interrupted, which leaves no dab.
 pub fn Hand.let_go(edit self) { @press = none }
 
+// The tongs lose a pan that's taken down, and don't find it again if it's hung once more.
+pub fn Hand.let_go_of(edit self, model: Model) {
+  if @press?.grip is some(:pan(held, _)) and held == model { @let_go() }
+}
+
 // The drops in one dab.
 fn helping(stuff: Stuff) -> Int {
   if stuff == :rivet { 1 } else { 4 }

@@ -46,6 +46,20 @@ test "the tongs move the pan that they took hold of, and no other" {
   expect kitchen.pans.map(pan => pan.vessel.at) == [Point(450.0, 150.0), Point(200.0, 650.0)]
 }
 
+test "the tongs keep their pan while another comes and goes, and lose one that's taken down" {
+  (gone, rim) = each((Model.milk_pan, Point(200.0, 650.0)), (Model.skillet, Point(450.0, 650.0)))
+  var kitchen = Kitchen(Job { recipe: [], holes: [] })
+  for _ in 0..2 { expect kitchen.hang_pan() }
+  var hand = Hand(:tongs, Point(450.0, 680.0))
+  hand.press_down(edit kitchen)
+  kitchen.take_down(gone)
+  hand.let_go_of(gone)
+  hand.move_to(Point(180.0, 680.0), edit kitchen)
+  expect kitchen.hang_pan()
+  hand.move_to(Point(200.0, 680.0), edit kitchen)
+  expect kitchen.pans[2].vessel.at == rim
+}
+
 test "the tongs can lift the saucepan by its middle" {
   var kitchen = Kitchen(jobs[0]), hand = Hand(:tongs, Point(450.0, 200.0))
   hand.press_down(edit kitchen)
@@ -146,7 +160,8 @@ test "the bellows keep the fire roaring while they're held" {
 
 // Most of these places are on or near a pan.
 type Step = Int where 0 <= it <= 20
-type Move = pick_up(Item) | go(across: Step, down: Step) | press | lift | hang
+type Spare = Model where it != :saucepan
+type Move = pick_up(Item) | go(across: Step, down: Step) | press | lift | hang | take_down(Spare)
 
 fn play(moves: [Move]) -> Kitchen {
   var kitchen = Kitchen(jobs[0]), hand = Hand(:supply(:dough), Point(420.0, 318.0))
@@ -158,6 +173,10 @@ fn play(moves: [Move]) -> Kitchen {
       :press => hand.press_down(edit kitchen)
       :lift => hand.lift(edit kitchen)
       :hang => _ = kitchen.hang_pan()
+      :take_down(model) => if kitchen.is_hanging(model) {
+        kitchen.take_down(model)
+        hand.let_go_of(model)
+      }
     }
 
     wait(25, edit hand, edit kitchen)

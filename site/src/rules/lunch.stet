@@ -54,6 +54,18 @@ pub fn Lunch.advance(edit self, pans: [Pan]) {
   }
 }
 
+// What's left of lunch once a pan is taken down. If he was at it, he gives it up and goes on.
+pub fn Lunch.without(self, gone: Model, pans: [Pan]) -> Lunch? {
+  claim if @pan != gone { identical(result, some(self)) }
+  claim if @pan == gone { result?.pan == next_after(gone, pans) }
+
+  // He's never left at a pan that has gone, and never speaks of its soup at another.
+  claim if result is some(rest) { rest.pan != gone and (@pan != gone or rest.ticks == 0) }
+
+  if @pan != gone { return self }
+  Lunch { pan: try next_after(gone, pans) }
+}
+
 // The next pan that has anything in it, in the notebook's order.
 fn next_after(model: Model, pans: [Pan]) -> Model? {
   claim if result is some(next) {

@@ -60,3 +60,17 @@ test "he knows each pan, though one before it isn't hanging" {
   expect heard_at_lunch(pans).map(((pan, verdict)) => (pan, verdict.words))
     == [(0, "Leek."), (2, "Saffron."), (4, "Blue cabbage.")]
 }
+
+test "if his pan is taken down, at any point, he starts afresh on the next that isn't empty" {
+  (ticks, gone, has_more) =
+    (each(0, 50, 99, 100, 339), each(Model.milk_pan, Model.mug), each(true, false))
+  pans = pans_with([true, true, false, true, has_more])
+  var lunch = Lunch { pan: :mug }
+  for _ in 0..ticks { lunch.advance(pans) }
+  rest = lunch.without(gone, pans.filter(pan => pan.vessel.model != gone))
+  if gone == :milk_pan {
+    expect rest == some(lunch)
+  } else {
+    expect rest == if has_more { some(Lunch { pan: :basin }) } else { none }
+  }
+}
