@@ -108,6 +108,7 @@ fn meddle(tab: BrowserTab) {
   }
 
   for button in ["Daybook", "Fresh paper", "Next saucepan"] { press_on(tab, button) }
+  press_on(tab, "Take down the milk pan")
   expect tab.texts(css("button:enabled")) == ["Pause"]
   expect tab.count(css("dialog")) == 0
   point_at(tab, 420.0, 315.0)
@@ -130,7 +131,7 @@ test "while he watches, nothing that the tinker tries makes any difference" {
   var tabs = List<BrowserTab>()
   for browser in ["patient", "meddling"] {
     tab = open_workshop(browser: browser)
-    tab.click("Pitch")
+    for button in ["Hang a pan", "Pitch"] { tab.click(button) }
     hand_back(tab)
     tabs.push(tab)
   }

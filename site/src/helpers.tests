@@ -57,6 +57,15 @@ pub fn solder_first_saucepan(tab: BrowserTab) {
   }
 }
 
+// With no leak to go under, the pans hang just where they would below a sound saucepan.
+pub fn open_with_pans(count: Int) -> BrowserTab {
+  tab = open_workshop()
+  solder_first_saucepan(tab)
+  wait(3s)
+  for _ in 0..count { tab.click("Hang a pan") }
+  tab
+}
+
 pub fn hand_back(tab: BrowserTab) {
   for button in ["Hand it back", "Hand it over"] { tab.click(button) }
 }

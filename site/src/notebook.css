@@ -56,6 +56,25 @@ h3 {
   font-size: 0.94rem;
 }
 
+.heading {
+  display: flex;
+  align-items: baseline;
+  gap: 8px;
+}
+
+.take-down {
+  flex: none;
+  padding-inline: 6px;
+  border: 1px solid var(--rule);
+  background: var(--paper);
+  color: var(--ink);
+  font-size: 0.78rem;
+}
+
+.take-down:enabled:hover {
+  border-color: var(--ink);
+}
+
 em {
   color: var(--beet);
   font-weight: 400;

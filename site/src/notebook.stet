@@ -53,10 +53,28 @@ view Entry(label: Str, drops: Int) {
 }
 
 view PanReport(note: PanNote, verdict: Verdict?) {
+  fn take_down() {
+    workshop.take_down(note.model)
+    Window.focus("hang")
+  }
+
   <section class="pan">
-    <h3>
-      "{note.name}: " <em class.sealed={not note.holes.any(hole => hole.is_open)}>{note.state}</em>
-    </h3>
+    <div class="heading">
+      <h3>
+        "{note.name}: "
+        <em class.sealed={not note.holes.any(hole => hole.is_open)}>{note.state}</em>
+      </h3>
+      if note.model != :saucepan {
+        <button
+          class="small take-down"
+          aria-label="Take down the {note.model.noun}"
+          disabled={workshop.is_handed_back}
+          on.click={take_down()}
+        >
+          "Take down"
+        </button>
+      }
+    </div>
     <p>{note.contents}</p>
     for hole in note.holes { <HoleReport hole={hole}/> }
     if verdict is some(said) {

@@ -1,7 +1,7 @@
 import test_tabs { BrowserTab, becomes_true, css, wait }
 import ./helpers {
-  color_on, hold_with, open_on_fourth_saucepan, open_workshop, point_at, solder_first_saucepan,
-  tap_with,
+  color_on, hand_back, hold_with, open_on_fourth_saucepan, open_with_pans, open_workshop, point_at,
+  solder_first_saucepan, tap_with,
 }
 
 with test_tabs
@@ -147,4 +147,96 @@ test "a notebook that runs out of sight says so, until its last pan shows" {
   // On a phone it's the page that scrolls.
   tab.resize(390, 800)
   expect becomes_true(5s, () => not tab.is_visible("Scroll for more"))
+}
+
+fn pan_names(tab: BrowserTab) -> List<Text> {
+  tab.texts(css(".pan h3")).map(heading => Text(heading.cut(':').0))
+}
+
+// Whether each of the four is drawn where it's first hung.
+fn drawn_pans(tab: BrowserTab) -> List<Bool> {
+  wait(400ms)
+  [(400.0, 540.0), (400.0, 680.0), (470.0, 820.0), (290.0, 830.0)].map(
+    ((x, y)) => color_on(tab, "#scene", x, y).a == 255
+  )
+}
+
+test "each pan but the saucepan has a button that takes it down, and leaves the rest" {
+  set_time_limit(2m)
+  tab = open_with_pans(0)
+  expect tab.count(css(".take-down")) == 0
+  for _ in 0..4 { tab.click("Hang a pan") }
+  expect tab.texts(css(".take-down")) == List.filled(4, Text("Take down"))
+  expect tab.is_disabled("Hang a pan") and drawn_pans(tab) == [true, true, true, true]
+  tab.click("Take down the skillet")
+  expect tab.texts(css(".caption")) == ["The skillet is taken down."]
+  expect pan_names(tab) == ["Saucepan", "Milk pan", "Tin mug", "Pudding basin"]
+  expect tab.is_enabled("Hang a pan") and tab.is_focused("Hang a pan")
+  expect drawn_pans(tab) == [true, false, true, true]
+  for pan in ["pudding basin", "milk pan", "tin mug"] { tab.click("Take down the {pan}") }
+  expect pan_names(tab) == ["Saucepan"] and not drawn_pans(tab).has(true)
+}
+
+test "a pan comes back sound and empty, in its old place in the notebook" {
+  set_time_limit(2m)
+  tab = open_with_pans(4)
+  tap_with(tab, "Punch", 440.0, 710.0)
+  tap_with(tab, "Rivet", 500.0, 680.0)
+  wait(1s)
+  expect tab.texts(css(".pan h3"))[2] == "Skillet: 1 leak"
+  expect tab.texts(css(".pan p"))[2].starts_with("Rivet, 1 drop")
+  for button in ["Take down the tin mug", "Take down the skillet", "Hang a pan"] {
+    tab.click(button)
+  }
+
+  expect tab.texts(css(".pan h3"))[1..]
+    == ["Milk pan: sound", "Skillet: sound", "Pudding basin: sound"]
+  expect tab.texts(css(".pan p"))[2] == "Empty"
+  tab.click("Hang a pan")
+  expect pan_names(tab) == ["Saucepan", "Milk pan", "Skillet", "Tin mug", "Pudding basin"]
+  expect tab.is_disabled("Hang a pan")
+}
+
+test "the keys take a pan down and hang it again during a pause, but not while he watches" {
+  set_time_limit(2m)
+  tab = open_with_pans(1)
+  tab.click("Pause")
+  expect drawn_pans(tab)[0]
+  tab.focus(css(".hole:nth-of-type(4)"))
+  tab.press("tab")
+  expect tab.is_focused("Take down the milk pan")
+  tab.press("enter")
+  expect not drawn_pans(tab)[0]
+  expect tab.is_visible("Carry on") and tab.is_focused("Hang a pan")
+  tab.press("enter")
+  expect drawn_pans(tab)[0] and pan_names(tab) == ["Saucepan", "Milk pan"]
+  hand_back(tab)
+  expect tab.is_disabled("Take down the milk pan")
+}
+
+test "the ledger follows the soup of a pan that's taken down, once a pause is over" {
+  set_time_limit(2m)
+  tab = open_with_pans(1)
+  for _ in 0..5 { tap_with(tab, "Tomato", 450.0, 540.0) }
+  wait(1s)
+  tab.click("Pause")
+  before = figures(tab)
+  tab.click("Take down the milk pan")
+  wait(1s)
+  expect figures(tab) == [before[0] - 20, before[1], before[2], 20]
+  tab.click("Carry on")
+  wait(3s)
+  expect (figures(tab)[1], figures(tab)[3]) == (before[1] + 20, 0)
+}
+
+test "on a phone, a finger takes a pan down, with the sheet still in view" {
+  set_time_limit(2m)
+  tab = open_with_pans(4)
+  tab.resize(360, 740)
+  expect not tab.overflows_horizontally(css("html"))
+  expect tab.bounding_box("Take down the pudding basin").height >= 24.0
+  tab.tap("Take down the pudding basin")
+  expect pan_names(tab).last() == "Tin mug" and tab.is_focused("Hang a pan")
+  (sheet, button) = (tab.bounding_box(css("#scene")), tab.bounding_box("Hang a pan"))
+  expect 0.0 <= sheet.y and sheet.y + sheet.height <= button.y <= 740.0 - button.height
 }

@@ -151,6 +151,14 @@ pub fn hang_pan() {
   }
 }
 
+pub fn take_down(model: Model) {
+  @kitchen.take_down(model)
+  @hand.let_go_of(model)
+  if @lunch is some(meal) { @lunch = meal.without(model, @kitchen.pans) }
+  _ = @verdicts.swap_remove(model)
+  say("The {model.noun} is taken down.")
+}
+
 pub fn toggle_pause() { @is_paused = not @is_paused }
 pub fn admire(is_looking: Bool) { @is_admiring = is_looking }
 pub fn read_daybook(is_open: Bool) { @is_reading = is_open }
