@@ -192,11 +192,14 @@ pub fn Pan.empty_out(edit self, edit room: Room) {
   }
 
   // Each drop goes as if it had slopped a tick after the last, which makes blooms of one color.
+  // They all start at once, so they're thrown at different speeds, or they'd look like one drop.
   var tick = room.tick
   for stuff in Stuff.all {
     while @soup.of(stuff) > 0 {
       @soup.remove_one(stuff)
-      room.let_fall(Drop { stuff, heat: @heat, motion: @over_the_rim(tick) })
+      var motion = @over_the_rim(tick)
+      motion.velocity = motion.velocity * (0.5 + 2.5 * scatter(tick, 8))
+      room.let_fall(Drop { stuff, heat: @heat, motion })
       tick += 1
     }
   }
