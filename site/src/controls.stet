@@ -33,7 +33,11 @@ pub view Controls() {
     <button class="primary" disabled={@is_idle} on.click={ring()}>
       <Icon name={icons.concierge_bell}/>"Ring for lunch"
     </button>
-    <button id="hang" disabled={@is_idle or not workshop.has_spare_pan} on.click={workshop.hang_pan()}>
+    <button
+      id="hang"
+      disabled={@is_idle or not workshop.has_spare_pan}
+      on.click={workshop.hang_pan()}
+    >
       <Icon name={icons.cooking_pot}/>"Hang a pan"
     </button>
     <button id="pause" on.click={workshop.toggle_pause()}>

@@ -55,12 +55,12 @@ pub type Kitchen {
   claim every pan in @pans { pan.vessel.is_on_sheet() }
   // Of any two pans, the one that was hung or moved last kept clear of the other.
   claim every first in @pans {
-    every second in @pans {
-      first.vessel.model == second.vessel.model
-        or not first.vessel.crowds(second.vessel)
-        or not second.vessel.crowds(first.vessel)
-    }
+    every second in @pans { are_clear(first.vessel, second.vessel) }
   }
+
+spec fn are_clear(first: Vessel, second: Vessel) -> Bool {
+  first.model == second.model or not first.crowds(second) or not second.crowds(first)
+}
 
 spec fn count_all(pans: [Pan], room: Room, sort: Sort) -> Int {
   pans.sum(pan => pan.count(sort)) + room.count(sort)
@@ -377,8 +377,47 @@ pub fn Kitchen.hang_pan(edit self) -> Bool {
   vessel = hanging.place_for(model, @pans, @fire.at) else return false
 
   // Every earlier model is hanging, so this is its place in the order.
+  proof goes_at_its_number(model, @pans, Int(model))
   @pans.insert(Int(model), Pan(vessel, Tally()))
+  proof stay_clear(old @pans, Int(model), @pans[Int(model)], @pans)
   true
+}
+
+// If the first `count` models all hang, in order, then they're the first `count` pans.
+proof fn goes_at_its_number(model: Model, pans: [Pan], count: Int) {
+  require 0 <= count <= Int(model)
+  require every later in 0..pans.size {
+    every earlier in 0..later {
+      Int(pans[earlier].vessel.model) < Int(pans[later].vessel.model)
+    }
+  }
+
+  require every earlier: Model {
+    Int(earlier) >= Int(model) or any pan in pans { pan.vessel.model == earlier }
+  }
+
+  claim count <= pans.size
+  claim every index, pan in pans { (index < count) == (Int(pan.vessel.model) < count) }
+
+  if count > 0 {
+    goes_at_its_number(model, pans, count - 1)
+    prove any pan in pans { pan.vessel.model == Model.all[count - 1] }
+  }
+}
+
+proof fn stay_clear(before: [Pan], index: Int, hung: Pan, after: [Pan]) {
+  require 0 <= index <= before.size and identical(after, before[..index] + [hung] + before[index..])
+  require every first in before {
+    every second in before { are_clear(first.vessel, second.vessel) }
+  }
+
+  require every pan in before {
+    are_clear(pan.vessel, hung.vessel) and are_clear(hung.vessel, pan.vessel)
+  }
+
+  claim every first in after {
+    every second in after { are_clear(first.vessel, second.vessel) }
+  }
 }
 
 // Puts a pan back on the shelf. Whatever was in it or on it falls from where it hung.

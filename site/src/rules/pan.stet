@@ -183,7 +183,9 @@ fn Pan.over_the_rim(self, tick: Int) -> Motion {
 
 // Spills all of the soup over the rim, and lets every patch fall off.
 pub fn Pan.empty_out(edit self, edit room: Room) {
-  claim every sort: Sort { room.count(sort) == (old room).count(sort) + (old self).count(sort) }
+  claim every sort: Sort {
+    room.count(sort) == (old room).count(sort) + (old self).count(sort)
+  }
 
   // None of the soup goes through the tin.
   claim every kind: Stuff {
@@ -194,8 +196,14 @@ pub fn Pan.empty_out(edit self, edit room: Room) {
   // Each drop goes as if it had slopped a tick after the last, which makes blooms of one color.
   // They all start at once, so they're thrown at different speeds, or they'd look like one drop.
   var tick = room.tick
-  for stuff in Stuff.all {
+  for index, stuff in Stuff.all {
+    invariant every done: Stuff { Int(done) >= index or @soup.of(done) == 0 }
+    invariant @has_only_spilled(old self, room, old room)
+
     while @soup.of(stuff) > 0 {
+      invariant every done: Stuff { Int(done) >= index or @soup.of(done) == 0 }
+      invariant @has_only_spilled(old self, room, old room)
+
       @soup.remove_one(stuff)
       var motion = @over_the_rim(tick)
       motion.velocity = motion.velocity * (0.5 + 2.5 * scatter(tick, 8))
@@ -204,7 +212,20 @@ pub fn Pan.empty_out(edit self, edit room: Room) {
     }
   }
 
-  for edit spot in @spots { spot.shed(edit room) }
+  prove every sort: Sort { @soup.count(sort) == 0 }
+  spec spilled = room
+  for index in 0..@spots.size {
+    invariant every sort: Sort {
+      @count_with(room, sort) == (old self).count_with(old room, sort)
+    }
+
+    invariant every done in 0..index { @spots[done].patch is none }
+    invariant spilled.falling.is_prefix_of(room.falling)
+
+    spec before = @spots
+    @spots[index].shed(edit room)
+    prove every done in 0..index { identical(@spots[done], before[done]) }
+  }
 }
 
 // Puts one drop on the outside of the tin, which a hand that's inside reaches by way of a hole. If

@@ -195,6 +195,8 @@ pub fn Spot.shed(edit self, edit room: Room) {
     @count(sort) + room.count(sort) == (old self).count(sort) + (old room).count(sort)
   }
 
+  claim @patch is none
+
   patch = @patch else return
   @patch = none
   for number in 0..patch.drops {

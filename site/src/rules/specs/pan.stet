@@ -65,6 +65,17 @@ pub spec fn Pan.has_only_steamed(self, before: Pan, room: Room, room_before: Roo
   }
 }
 
+// Whatever has left its soup is falling from the height of the rim.
+spec fn Pan.has_only_spilled(self, before: Pan, room: Room, room_before: Room) -> Bool {
+  (every sort: Sort {
+    @count_with(room, sort) == before.count_with(room_before, sort)
+  })
+    and every stuff: Stuff {
+      @soup.of(stuff) + count_at_height(room.falling, @vessel.at.y, stuff)
+        == before.soup.of(stuff) + count_at_height(room_before.falling, @vessel.at.y, stuff)
+    }
+}
+
 // All that a drop can do by landing is add to the soup or to a patch, or start a new patch.
 pub spec fn Pan.has_only_gained(self, before: Pan) -> Bool {
   identical(self, Pan { ..before, soup: @soup, spots: @spots, heat: @heat })
