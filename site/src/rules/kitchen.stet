@@ -399,12 +399,10 @@ proof fn goes_at_its_number(model: Model, pans: [Pan], count: Int) {
   claim count <= pans.size
   claim every index, pan in pans { (index < count) == (Int(pan.vessel.model) < count) }
 
-  if count > 0 {
-    goes_at_its_number(model, pans, count - 1)
-    prove any pan in pans { pan.vessel.model == Model.all[count - 1] }
-  }
+  if count > 0 { goes_at_its_number(model, pans, count - 1) }
 }
 
+// Pans stay clear of each other when one that's clear of them all is put among them.
 proof fn stay_clear(before: [Pan], index: Int, hung: Pan, after: [Pan]) {
   require 0 <= index <= before.size and identical(after, before[..index] + [hung] + before[index..])
   require every first in before {
@@ -464,6 +462,7 @@ pub fn Kitchen.tip_back(edit self) {
   claim identical(@room, old @room) and identical(@fire, old @fire)
 
   for index in 1..@pans.size {
+    // The saucepan has the soup of every pan so far.
     invariant every stuff: Stuff {
       @pans[0].soup.of(stuff) == (old @pans)[..index].sum(pan => pan.soup.of(stuff))
     }
