@@ -62,6 +62,20 @@ spec fn are_clear(first: Vessel, second: Vessel) -> Bool {
   first.model == second.model or not first.crowds(second) or not second.crowds(first)
 }
 
+// No two pans overlap: there's no point that's inside both.
+pub proof fn pans_share_no_point(kitchen: Kitchen, first: Size, second: Size, point: Point) {
+  require first < second < kitchen.pans.size
+  claim not (kitchen.pans[first].vessel.contains(point)
+    and kitchen.pans[second].vessel.contains(point))
+
+  (one, other) = (kitchen.pans[first].vessel, kitchen.pans[second].vessel)
+  prove one.model != other.model
+    and are_clear(one, other)
+    and one.is_on_sheet()
+    and other.is_on_sheet()
+  prove not (one.contains(point) and other.contains(point)) by { cases one.model, other.model }
+}
+
 spec fn count_all(pans: [Pan], room: Room, sort: Sort) -> Int {
   pans.sum(pan => pan.count(sort)) + room.count(sort)
 }
