@@ -161,6 +161,11 @@ fn drawn_pans(tab: BrowserTab) -> List<Bool> {
   )
 }
 
+// The pudding basin's string is the one that has bare paper behind it.
+fn has_string(tab: BrowserTab) -> Bool {
+  [289.0, 290.0, 291.0].any(x => color_on(tab, "#scene", x, 600.0).a > 0)
+}
+
 test "each pan but the saucepan has a button that takes it down, and leaves the rest" {
   set_time_limit(2m)
   tab = open_with_pans(0)
@@ -168,6 +173,7 @@ test "each pan but the saucepan has a button that takes it down, and leaves the 
   for _ in 0..4 { tab.click("Hang a pan") }
   expect tab.texts(css(".take-down")) == List.filled(4, Text("Take down"))
   expect tab.is_disabled("Hang a pan") and drawn_pans(tab) == [true, true, true, true]
+  expect has_string(tab)
   tab.click("Take down the skillet")
   expect tab.texts(css(".caption")) == ["The skillet is taken down."]
   expect pan_names(tab) == ["Saucepan", "Milk pan", "Tin mug", "Pudding basin"]
@@ -175,6 +181,7 @@ test "each pan but the saucepan has a button that takes it down, and leaves the 
   expect drawn_pans(tab) == [true, false, true, true]
   for pan in ["pudding basin", "milk pan", "tin mug"] { tab.click("Take down the {pan}") }
   expect pan_names(tab) == ["Saucepan"] and not drawn_pans(tab).has(true)
+  expect not has_string(tab)
 }
 
 test "a pan comes back sound and empty, in its old place in the notebook" {

@@ -1,6 +1,6 @@
 import ./job { jobs }
 import ./material { Material }
-import ./patch { Patch, PatchSize, complete }
+import ./patch { Patch, PatchSize, complete, largest_patch }
 import ./room { Happening }
 import ./spoon { spoonful }
 import ./spot { Spot }
@@ -599,4 +599,54 @@ test "a pan that's hung again at once doesn't get its old soup back" {
   expect kitchen.hang_pan()
   kitchen.run(3)
   expect (kitchen.pans[1].drops(), kitchen.ledger().on_paper) == (0, 300)
+}
+
+type Spare = Int where 1 <= it < 5
+type Shelving = hang | take_down(Spare) | spoil(Spare, Stuff) | wait
+
+test "however pans come and go, those that should hang do, and the rest are left alone" (
+  steps: List<Shelving>,
+) {
+  var kitchen = Kitchen(jobs[each(0..jobs.size)]), should_hang = [true, false, false, false, false]
+  for step in steps {
+    before = copy kitchen.pans
+    match step {
+      :hang => {
+        spare = should_hang.find(false)
+        expect kitchen.hang_pan() == (spare is not none)
+        if spare is some(number) { should_hang[number] = true }
+        expect kitchen.pans.filter(pan => some(Int(pan.vessel.model)) != spare) == before
+      }
+      :take_down(number) => if should_hang[number] {
+        kitchen.take_down(Model.all[number])
+        should_hang[number] = false
+        expect kitchen.pans == before.filter(pan => Int(pan.vessel.model) != number)
+      }
+      :spoil(number, stuff) => if before.get(number) is some(pan) {
+        kitchen.punch(pan.spots[8].face())
+        for at in [pan.spots[8].face(), pan.vessel.at] { kitchen.pour(stuff, at) }
+      }
+      :wait => for _ in 0..20 { kitchen.advance() }
+    }
+
+    expect kitchen.models() == Model.all.filter(model => should_hang[Int(model)])
+    ledger = kitchen.ledger()
+    expect ledger.in_pans + ledger.falling + ledger.on_paper + ledger.as_steam == ledger.poured
+  }
+}
+
+test "four brimming pans, holed and patched all over, can be taken down at once" {
+  var kitchen = with_soups(Model.all.map(model => (Tally.from([(:beet, model.capacity)]), 20.0)))
+  for index in 1..5 {
+    for spot in copy kitchen.pans[index].spots {
+      kitchen.punch(spot.at)
+      for _ in 0..largest_patch { kitchen.dab(:dough, spot.face()) }
+    }
+  }
+
+  for model in Model.all[1..] { kitchen.take_down(model) }
+  expect kitchen.ledger().falling == kitchen.ledger().poured - 1800
+  kitchen.run(5)
+  expect (kitchen.ledger().falling, kitchen.room.paper.of(:beet)) == (0, 980)
+  expect kitchen.room.paper.of(:dough) == kitchen.poured.of(:dough)
 }
