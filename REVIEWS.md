@@ -28,3 +28,24 @@ A double click doesn't take down two pans, as the last ticket's note feared: the
 2. **Should barley that's poured in the soup undo a sound mend?** Seal a floor hole at (420, 310) with dough, let it bake, and pour 20 grains at (420, 299), inside the pan. The first grain replaces the dough and unseals the hole, and 14 grains fall through to the paper. README.md allows each step, but it looks just like the barley that fell through solder.
 3. **Should a damaged entry be removable?** It isn't listed, so it can't be torn out, and its warning stays until the site's data is cleared. If it's the only entry, the daybook also says "Nothing is entered yet."
 4. **Should "Take down" spill without asking?** This is README.md's open question. One press on a milk pan that had caught about 60 drops of his soup put its contents on the paper, which marks the painting and loses those drops to the bill. There's no way back.
+
+## 2027-01-08, of 90c79c3
+
+Two more bugs: a panic that loses a whole job's painting, and a layout that traps a small phone. The code hasn't changed since the review above, so its bugs and questions still stand.
+
+I looked where that review didn't, mostly with the released site in Chromium. I tried a lost connection, phones held sideways, dark mode, Back and Forward, storage that's blocked or cleared while the page is open, a finger held on the sheet as the receipt appears, a held Enter on four buttons that open a dialog, and a verdict of 13 flavors on a narrow phone. I also made 438 random moves on the page, with lunch, pauses, the tongs and resizing among them, and the ledger added up after each. On the rules alone, I tried each material on each hole of the four saucepans, soldered them at several speeds, and hung a pan under 18 leaks of a saucepan that had been moved. The pan caught the drips wherever there was room below.
+
+### Bugs
+
+**1. If the connection is down when a new sheet is laid, the page panics, and that sheet's painting is lost.**
+
+- Input: serve the site from `stet release` with no caching headers, and open it. Hand the first saucepan back, cut the connection, and close the receipt. Restore the connection three seconds later, let the second saucepan drip, and hand it back.
+- Right answer: the drips paint the sheet, as they did the first. SPEC.md says "Whatever escapes soaks into the paper", and README.md that each stain is painted. The page had already loaded and painted, and nothing says that it needs the network again. At the least, it should paint once the connection is back, and not enter a blank as the painting.
+- What it did: it panicked with "the paints couldn't be loaded", and showed only "Something went wrong." The kitchen went on. Twenty seconds after the connection was back, the ledger had 450 drops on the paper, and not one pixel was painted. The receipt said "Entered in the daybook." of a blank sheet titled "Study in beet and blue cabbage". Painting only began again with the next sheet.
+- It depends on the host. It also happens with `Cache-Control: no-cache`. It didn't happen when the files were served as `immutable` for a year, or under `stet run --watch`. README.md asks nothing of a host.
+
+**2. On a small phone held sideways, the sheet fills the screen, and the page can't be scrolled off it.**
+
+- Input: open the page on a touch screen of 667 by 375, and flick the title gently upward to look for the shelves. The page stops 231 pixels down. Now swipe up or down. I used Chromium's touch emulation, and not a real phone.
+- Right answer: the shelves, the buttons and the notebook can be reached, as they can at 844 by 390, where the sheet fits the screen. The tickets say that it "must work on a phone".
+- What it did: the sheet is 647 pixels square, and nothing else is in view. Six swipes, up and down, didn't scroll the page at all, though four began in the 10-pixel margins. Each poured 13 drops of cheese instead, which can spoil the soup or the painting. Pause is out of reach, so the soup drains meanwhile. Only a hard flick from the title gets past the sheet. At 640 by 360 the sheet is 620 pixels square, and swipes pour in the same way.
