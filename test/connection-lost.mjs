@@ -13,6 +13,7 @@ await visit("every sheet is painted, though the connection is lost", () => null,
   }
 
   await drips()
+  const requestsToPaint = host.requests.length
   await handBack()
   host.faultFor = () => cut
   await page.press("Close")
@@ -27,4 +28,11 @@ await visit("every sheet is painted, though the connection is lost", () => null,
   await page.press("Next saucepan", "Bring it in")
   await drips()
   await handBack()
+
+  // Nothing else asks for anything either, whether or not the page would get over a refusal.
+  await page.press("Download the painting", "Close", "Hang a pan", "Take down", "Ring for lunch")
+  await page.press("Keep the painting", "Download", "Close")
+  await page.press("Daybook", "Saucepan No. 1", "Download the painting", "Tear out", "Tear it out")
+  await page.press("Close")
+  assert.deepEqual(host.requests.slice(requestsToPaint).filter(path => path !== "/icon.svg"), [])
 })

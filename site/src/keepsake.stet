@@ -62,6 +62,9 @@ pub view Keepsake() {
   }
 
   fn download() {
+    // No painting is downloaded while a stain has yet to reach the canvas.
+    claim before Files.download(_) { easel.catch_up returned _ }
+
     printed = copy @stage
     picture = await document.element("canvas#print").blob("image/png")
     @has_failed = picture is none

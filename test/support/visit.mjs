@@ -86,6 +86,16 @@ function pageOf(send) {
       }
     },
 
+    // Dabs blue cabbage at a point of the sheet.
+    async dabBlue({ x, y }) {
+      await page.press("Cabbage")
+      const box =
+        await page.run(() => document.querySelector("#scene").getBoundingClientRect().toJSON())
+      const at = { x: box.x + x * box.width / 900, y: box.y + y * box.width / 900 }
+      await Promise.all(["mousePressed", "mouseReleased"].map(type =>
+        send("Input.dispatchMouseEvent", { type, ...at, button: "left", clickCount: 1 })))
+    },
+
     // Reads the wash, or a print of it, as 90 by 90 pixels of the sheet.
     pixelsOf: selector => page.run(async selector => {
       const picture = document.querySelector(selector)
@@ -102,6 +112,11 @@ function pageOf(send) {
     async hasDrips(selector) {
       const pixels = await page.pixelsOf(selector)
       return pixels.filter(([, green, , alpha]) => alpha > 0 && green < 190).length > 40
+    },
+
+    async isBlueAt(selector, { x, y }) {
+      const [red, , blue] = (await page.pixelsOf(selector))[y / 10 * 90 + x / 10]
+      return blue > red + 20
     },
   }
   return page
