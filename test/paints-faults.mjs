@@ -9,7 +9,6 @@ import { cut, visit } from "./support/visit.mjs"
 const notice = "The paints haven't arrived."
 const files = (await readdir(`${process.env.SITE}/assets`)).filter(name => !name.startsWith("main-"))
 const faults = {
-  "is never answered": () => {},
   "is cut off": cut,
   "is refused": response => response.writeHead(503).end(),
   "stops halfway": response => {
@@ -33,7 +32,9 @@ const countEntries = () => new Promise(async resolve => {
 assert(files.length > 0)
 for (const file of files) {
   const only = fault => path => path.endsWith(file) ? fault : null
-  await visit(`${file} fails in every way`, only(faults["is never answered"]), async (page, host) => {
+  const stalled = []
+  const stall = response => stalled.push(response)
+  await visit(`${file} fails in every way`, only(stall), async (page, host) => {
     const [onOldSheet, onThisSheet] = [{ x: 850, y: 60 }, { x: 750, y: 100 }]
     await page.until("it says so", () => page.shows(notice))
     await page.dabBlue(onOldSheet)
@@ -41,9 +42,10 @@ for (const file of files) {
     await page.dabBlue(onThisSheet)
     assert(await page.run(() => document.querySelector("button.keep").disabled))
     await page.press("Hand it back", "Hand it over")
-    for (const [how, fault] of Object.entries(faults).slice(1)) {
+    for (const [how, fault] of Object.entries(faults)) {
       const asked = host.requests.length
       host.faultFor = only(fault)
+      stalled.splice(0).forEach(cut)
       await page.until(`it ${how}`, () => host.requests.slice(asked).some(path => path.endsWith(file)))
       assert(await page.shows(notice))
     }

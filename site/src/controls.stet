@@ -2,6 +2,7 @@
 import icons { Icon }
 import widgets/dialog
 import ./bell
+import ./easel
 import ./handover { Question, Settlement }
 import ./keepsake { Keepsake }
 import ./leaves { Leaves }
@@ -53,7 +54,11 @@ pub view Controls() {
     <button disabled={@is_idle} on.click={workshop.read_daybook(true)}>
       <Icon name={icons.book_open}/>"Daybook"
     </button>
-    <button class="keep" disabled={@is_idle} on.click={workshop.admire(true)}>
+    <button
+      class="keep"
+      disabled={@is_idle or not easel.has_paints}
+      on.click={workshop.admire(true)}
+    >
       <Icon name={icons.image_down}/>"Keep the painting"
     </button>
     <button disabled={@is_idle} on.click={await ask_for_fresh_paper()}>"Fresh paper"</button>

@@ -1,4 +1,4 @@
-import test_tabs { BrowserTab, TestColor, css, wait }
+import test_tabs { BrowserTab, TestColor, becomes_true, css, wait }
 import ./helpers { bare_paper, color_on, open_workshop, tap_with }
 
 with test_tabs
@@ -90,4 +90,21 @@ test "the browser asks before a reload loses a painting that hasn't been kept" {
 
   tab.reload()
   expect tab.browser_messages().has("Leave site?") == should_ask
+}
+
+test "a painting that's downloaded at once has the stain that has only just fallen" {
+  set_time_limit(2m)
+  tab = open_workshop()
+  for button in ["Pause", "Fresh paper", "Change the paper"] { tab.click(button) }
+  wait(1s)
+  tap_with(tab, "Cabbage", 750.0, 100.0)
+  for button in ["Keep the painting", "Download"] { tab.click(button) }
+  for count in 1..=2 {
+    expect becomes_true(1m, () => tab.downloads().size == count)
+    wait(1s)
+    tab.click("Download")
+  }
+
+  files = tab.downloads()
+  expect files[0].name == "Study in blue cabbage.png" and files[0] == files[1]
 }

@@ -15,17 +15,23 @@ const grain_tile = 256
 
 data Puddle { at: Point, radius: F64, depth: F64, pigment: Color }
 
-// These two are what the worker has yet to be told.
+// These three are what the worker has yet to be told.
+var is_sheet_new = false
 var puddles: List<Puddle> = []
 var has_time_passed = false
 
-var has_paints = false
 var is_soaking = false
+var is_overdue = false
 
+pub var has_paints = false
 pub var pictures_shown = 0
 
-pub fn lay_sheet(grain_pen: Pen) {
+pub live are_paints_late = @is_overdue and not @has_paints
+
+pub fn lay_sheet(wash_pen: Pen, grain_pen: Pen) {
+  @is_sheet_new = true
   @puddles = []
+  wash_pen.clear_rect(0, 0, cells_across, cells_across)
   grain_pen.reset()
   scale = F64(grain_pen.canvas.width) / sheet_size
   grain_pen.scale(scale, scale)
@@ -59,37 +65,51 @@ pub fn stain(grain_pen: Pen, stuff: Stuff, at: Point) {
 
 pub fn let_time_pass() { @has_time_passed = true }
 
-// Shows a blank wash, and then keeps it up to date until its caller is stopped.
+// Keeps the wash up to date until its caller is stopped. Starting a worker takes a connection, so
+// this tries until one starts, and that one then paints every sheet.
 pub fn paint(wash_pen: Pen) {
-  wash_pen.clear_rect(0, 0, cells_across, cells_across)
-  var kept = await worker.keep(() => blank_sheet()) else panic("the paints couldn't be loaded")
-  @has_paints = true
-  on_exit(() => @has_paints = false)
-  show(wash_pen, await kept.run((edit wash) => wash.picture()))
   loop {
-    @is_soaking = false
-    await until @has_time_passed or not @puddles.is_empty()
-    @is_soaking = true
-    fresh = replace(edit @puddles, [])
-    should_advance = replace(edit @has_time_passed, false)
-    if await kept.run((edit wash) => soak(edit wash, fresh, should_advance)) is some(pixels) {
-      show(wash_pen, pixels)
-    }
+    if await worker.keep(() => blank_sheet()) is some(kept) { await keep_painting(kept, wash_pen) }
+    await sleep(1s)
   }
 }
 
-// Waits until every stain so far is on the canvas, unless there are no paints to wait for.
+// The paints usually take a moment, which isn't worth a notice.
+task allow_for_the_paints {
+  await sleep(2s)
+  @is_overdue = true
+}
+
+fn keep_painting(take kept: worker.Kept<Wash>, wash_pen: Pen) {
+  @has_paints = true
+  on_exit(() => @has_paints = false)
+  loop {
+    @is_soaking = true
+    is_new = replace(edit @is_sheet_new, false)
+    fresh = replace(edit @puddles, [])
+    should_advance = replace(edit @has_time_passed, false)
+    pixels = await kept.run((edit wash) => soak(edit wash, is_new, fresh, should_advance))
+
+    // The paper may have been changed meanwhile.
+    if pixels is some(picture) and not @is_sheet_new { show(wash_pen, picture) }
+    @is_soaking = false
+    await until @is_sheet_new or @has_time_passed or not @puddles.is_empty()
+  }
+}
+
+// Waits until every stain so far is on the canvas, however long the paints take to arrive.
 pub fn catch_up() {
-  await until not @has_paints or (@puddles.is_empty() and not @is_soaking)
+  await until @has_paints and not @is_sheet_new and @puddles.is_empty() and not @is_soaking
 }
 
 // Returns the new picture, or none if it hasn't changed.
-fn soak(edit wash: Wash, fresh: [Puddle], should_advance: Bool) -> List<u8>? {
+fn soak(edit wash: Wash, is_new: Bool, fresh: [Puddle], should_advance: Bool) -> List<u8>? {
+  if is_new { wash.wipe() }
   for puddle in fresh {
     wash.splash(puddle.at, puddle.radius, puddle.depth, puddle.pigment)
   }
 
-  if wash.is_dry() { return none }
+  if wash.is_dry() and not is_new { return none }
   if should_advance { wash.advance() }
   wash.picture()
 }

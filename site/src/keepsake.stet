@@ -40,11 +40,20 @@ fn paint(canvas: HTMLCanvasElement, shows_workshop: Bool) {
   })
 }
 
-// The painting as it stands, once the last drops have soaked in.
-pub fn take_picture() -> Picture? {
+// Waits for the last drops to soak in, including any that no frame has yet passed to the easel.
+fn paint_in_full(canvas: HTMLCanvasElement, shows_workshop: Bool) {
+  await until workshop.kitchen.room.reports.is_empty()
   await easel.catch_up()
+  paint(canvas, shows_workshop)
+}
+
+// The painting as it stands, for the daybook and the receipt.
+pub fn take_picture() -> Picture? {
+  // No picture is made while a stain has yet to reach the canvas.
+  claim before picture_of(_, _) { easel.catch_up returned _ }
+
   canvas = blank_canvas(print.width, print.height)
-  paint(canvas, false)
+  await paint_in_full(canvas, false)
   await picture_of(canvas, @title)
 }
 
@@ -65,8 +74,10 @@ pub view Keepsake() {
     // No painting is downloaded while a stain has yet to reach the canvas.
     claim before Files.download(_) { easel.catch_up returned _ }
 
+    canvas = document.element("canvas#print")
+    await paint_in_full(canvas, @shows_workshop)
     printed = copy @stage
-    picture = await document.element("canvas#print").blob("image/png")
+    picture = await canvas.blob("image/png")
     @has_failed = picture is none
     if picture is some(blob) {
       Files.download(as_png(blob, @title))

@@ -39,6 +39,21 @@ canvas {
   padding: 0;
 }
 
+.late {
+  position: absolute;
+  inset: auto 0 14%;
+  display: grid;
+  width: fit-content;
+  margin: 0 auto;
+  padding: 0.4em 0.9em;
+  border: 1.5px solid var(--beet);
+  background: var(--paper);
+  color: var(--beet);
+  font-size: clamp(0.85rem, 2.5cqw, 1.4rem);
+  text-align: center;
+  pointer-events: none;
+}
+
 .speech {
   position: absolute;
   right: 2%;

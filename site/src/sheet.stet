@@ -20,7 +20,6 @@ fn Metronome.beats(edit self, elapsed: F64) -> Int {
 }
 
 fn run(pen: Pen, grain_pen: Pen) {
-  easel.lay_sheet(grain_pen)
   var kitchen_clock = Metronome { period: 1000.0 / 60.0 }
   var paint_clock = Metronome { period: 1000.0 / 30.0 }
   var wisps = Wisps()
@@ -55,12 +54,12 @@ pub view Sheet() {
     restart on workshop.sheet_number
 
     await next_draw()
-    await run(pen_of(document.element("canvas#scene")), pen_of(document.element("canvas#grain")))
+    grain_pen = pen_of(document.element("canvas#grain"))
+    easel.lay_sheet(pen_of(document.element("canvas#wash")), grain_pen)
+    await run(pen_of(document.element("canvas#scene")), grain_pen)
   }
 
   task paint {
-    restart on workshop.sheet_number
-
     await next_draw()
     await easel.paint(pen_of(document.element("canvas#wash")))
   }
@@ -97,6 +96,12 @@ pub view Sheet() {
         <small>"I am watching."</small>
         <strong>{watch.seconds_left().with_noun("second", "seconds")}</strong>
       </div>
+    }
+    if easel.are_paints_late {
+      <p class="late" role="alert">
+        <b>"The paints haven't arrived."</b>
+        if workshop.stage is :billed(_) { <span>"The receipt is waiting for them."</span> }
+      </p>
     }
     <p class="caption" role="status">{workshop.caption}</p>
   </div>

@@ -52,6 +52,16 @@ fn is_taped(x: Int, y: Int) -> Bool {
   min(x, y) < taped_cells or max(x, y) >= cells_across - taped_cells
 }
 
+// Makes it a blank sheet again, without needing the memory for a second one.
+export fn Wash.wipe(edit self) {
+  for edit cell in @cells {
+    cell = Cell { resistance: cell.resistance, tooth: cell.tooth }
+  }
+
+  for index in 0..cell_count { @shade(index) }
+  @wet.clear()
+}
+
 export fn Wash.is_dry(self) -> Bool { @wet.is_empty() }
 
 // The red, green, blue and opacity of each cell, as a canvas takes them.

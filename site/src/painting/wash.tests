@@ -40,3 +40,13 @@ test "a splash in a corner stays off the taped edge" {
   wash.leave_to_dry()
   expect wash.color_at(corner) == paper_color
 }
+
+test "a sheet that's wiped is as a blank one, whether its paint was wet or dry" {
+  var wash = blank_sheet()
+  wash.splash(middle, 12.0, 1.0, pigment_of(:beet))
+  wash.leave_to_dry()
+  wash.splash(middle + Point(20.0, 0.0), 12.0, 1.0, pigment_of(:leek))
+  wash.wipe()
+  blank = blank_sheet()
+  expect wash.cells == blank.cells and wash.pixels == blank.pixels and wash.is_dry()
+}
