@@ -1,5 +1,5 @@
-import test_tabs { becomes_true, css, wait }
-import ./helpers { bare_paper, color_on, open_workshop, tap_with }
+import test_tabs { BrowserTab, becomes_true, css, wait }
+import ./helpers { bare_paper, color_on, open_on_touch_screen, open_workshop, tap_with }
 import ./rules/job { jobs }
 import ./rules/kitchen { Kitchen }
 
@@ -90,4 +90,37 @@ test "on a phone the whole sheet stays in view, whichever button is reached for"
       expect not sheet.overlaps(tab.bounding_box(button))
     }
   }
+}
+
+// Swipes until the whole target is in view. Each swipe starts 40 pixels in from the screen's left,
+// at its top or its bottom, whichever the page is pulled from.
+fn swipe_to(tab: BrowserTab, target: Str, height: F64) {
+  for _ in 0..30 {
+    box = tab.bounding_box(target)
+    if -1.0 < box.y and box.y + box.height < height + 1.0 { return }
+    wanted = (height - box.height) / 2.0 - box.y
+    from = (if wanted > 0.0 { 20.0 } else { height - 20.0 }) - tab.bounding_box(css("main")).y
+    tab.finger_down(css("main"), 40.0, from)
+    tab.finger_move(css("main"), 40.0, from + (wanted + 15.0 * wanted.sign()).clamp(-250.0, 250.0))
+    tab.finger_up()
+  }
+
+  panic("no swipe brings {target} wholly into view")
+}
+
+test "on a small touch screen, swipes reach a shelf, Pause and the sheet again, and pour nothing" {
+  set_time_limit(4m)
+  (width, height) = each((667, 375), (640, 360), (568, 320), (480, 320), (320, 480), (690, 600))
+  tab = open_on_touch_screen(width, height)
+  sheet = tab.bounding_box(css("#scene"))
+  expect sheet.width == sheet.height and sheet.height <= F64(min(width, height))
+  expect not tab.overflows_horizontally(css("html"))
+  for button in ["Solder", "Pause"] {
+    swipe_to(tab, button, F64(height))
+    tab.tap(button)
+  }
+
+  swipe_to(tab, css("#scene"), F64(height))
+  expect tab.texts(css(".shelf [aria-pressed=true]")) == ["Solder"] and tab.is_visible("Carry on")
+  expect tab.texts(css(".ledger h2")) == ["All 1,460 drops"]
 }

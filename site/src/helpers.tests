@@ -9,6 +9,16 @@ pub fn open_workshop(browser: Str = "tab") -> BrowserTab {
   tab
 }
 
+pub fn open_on_touch_screen(width: Int, height: Int) -> BrowserTab {
+  tab = open_blank_tab()
+  tab.add_touch_screen()
+  tab.resize(width, height)
+  tab.set_frame_rate(5)
+  tab.visit("/")
+  wait(600ms)
+  tab
+}
+
 pub fn open_on_fourth_saucepan() -> BrowserTab {
   tab = open_workshop()
   for _ in 0..3 {
