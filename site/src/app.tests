@@ -124,3 +124,45 @@ test "on a small touch screen, swipes reach a shelf, Pause and the sheet again, 
   expect tab.texts(css(".shelf [aria-pressed=true]")) == ["Solder"] and tab.is_visible("Carry on")
   expect tab.texts(css(".ledger h2")) == ["All 1,460 drops"]
 }
+
+// Common screens, and both sides of each width at which the layout changes.
+const sides: List<Int> = [
+  320, 344, 375, 430, 480, 500, 501, 540, 600, 667, 700, 701, 740, 800, 835, 1100, 1101, 1920,
+]
+
+test "on any screen, the sheet fits, and leaves a strip to swipe however the page is scrolled" {
+  set_time_limit(6m)
+  tab = open_on_touch_screen(320, 480)
+  var traps = List<(Int, Int)>()
+  for width in sides {
+    for height in sides.filter(side => max(side, width) >= 480) {
+      tab.resize(width, height)
+      sheet = tab.bounding_box(css("#scene"))
+      fits = sheet.height == sheet.width and 280.0 <= sheet.height <= F64(min(width, height))
+
+      // At worst the sheet is scrolled to the middle, and so halves the height that it leaves.
+      beside = max(sheet.x, F64(width) - sheet.x - sheet.width)
+      strip = max(beside, (F64(height) - sheet.height) / 2.0)
+
+      // The notebook may scroll by itself, and then has to have room to show a button.
+      has_room = tab.bounding_box(css(".notebook")).height >= 44.0 + 28.0
+      if not fits or strip < 44.0 or not has_room or tab.overflows_horizontally(css("html")) {
+        traps.push((width, height))
+      }
+    }
+  }
+
+  expect traps == []
+}
+
+test "the sheet keeps its size and place on a phone either way up, and on a laptop" {
+  set_time_limit(2m)
+  tab = open_workshop()
+  for (width, height, left, size) in [
+    (390, 800, 10.0, 370.0), (844, 390, 396.0, 328.0), (1280, 800, 292.0, 696.0),
+  ] {
+    tab.resize(width, height)
+    sheet = tab.bounding_box(css("#scene"))
+    expect (sheet.x, sheet.width) == (left, size)
+  }
+}
