@@ -52,12 +52,13 @@ h2 {
   margin: 8px 0 0;
 }
 
+/* Beside a small sheet, the buttons mustn't squeeze the notebook shut. */
 .notes {
   display: flex;
   flex-direction: column;
   grid-area: notes;
   gap: 12px;
-  max-height: var(--sheet);
+  max-height: max(var(--sheet), 360px);
 }
 
 h1 {
@@ -77,7 +78,7 @@ h1 span {
 /* On a narrower screen the notes go below the sheet. */
 @media (max-width: 1100px) {
   .workshop {
-    --sheet: clamp(328px, 100dvh - 84px, 100vw - 324px);
+    --sheet: clamp(min(328px, 100svh - 20px), 100dvh - 84px, 100vw - 324px);
     grid-template:
       "title sheet" auto
       "shelves sheet" auto
@@ -94,6 +95,12 @@ h1 span {
   .workshop {
     grid-template: "title" "sheet" "shelves" "notes" / minmax(0, 720px);
     padding: 10px;
+  }
+
+  /* A swipe on the sheet pours, so it leaves a strip at each end of the screen's longer side. */
+  .workshop > div.sheet {
+    justify-self: center;
+    width: min(100%, 100svh - 20px, 100svmax - 128px);
   }
 
   h1 {

@@ -93,15 +93,19 @@ test "on a phone the whole sheet stays in view, whichever button is reached for"
 }
 
 // Swipes until the whole target is in view. Each swipe starts 40 pixels in from the screen's left,
-// at its top or its bottom, whichever the page is pulled from.
+// as near to its top or its bottom as it can without being on the sheet.
 fn swipe_to(tab: BrowserTab, target: Str, height: F64) {
   for _ in 0..30 {
-    box = tab.bounding_box(target)
+    (box, sheet) = (tab.bounding_box(target), tab.bounding_box(css("#scene")))
     if -1.0 < box.y and box.y + box.height < height + 1.0 { return }
     wanted = (height - box.height) / 2.0 - box.y
-    from = (if wanted > 0.0 { 20.0 } else { height - 20.0 }) - tab.bounding_box(css("main")).y
-    tab.finger_down(css("main"), 40.0, from)
-    tab.finger_move(css("main"), 40.0, from + (wanted + 15.0 * wanted.sign()).clamp(-250.0, 250.0))
+    (above, below) = (sheet.y - 20.0, sheet.y + sheet.height + 20.0)
+    (end, past_sheet) = if wanted > 0.0 { (20.0, below) } else { (height - 20.0, above) }
+    from = if sheet.x < 40.0 and above < end < below { past_sheet } else { end }
+    to = (from + wanted + 15.0 * wanted.sign()).clamp(1.0, height - 1.0)
+    top = tab.bounding_box(css("main")).y
+    tab.finger_down(css("main"), 40.0, from - top)
+    tab.finger_move(css("main"), 40.0, to - top)
     tab.finger_up()
   }
 
@@ -125,6 +129,20 @@ test "on a small touch screen, swipes reach a shelf, Pause and the sheet again, 
   expect tab.texts(css(".ledger h2")) == ["All 1,460 drops"]
 }
 
+test "on the lowest screen, the dialogs can be opened and closed by touch, and nothing is poured" {
+  set_time_limit(3m)
+  tab = open_on_touch_screen(480, 320)
+  for button in [
+    "Keep the painting", "Close", "Daybook", "Close", "Fresh paper", "Cancel", "Hand it back",
+    "Hand it over",
+  ] {
+    swipe_to(tab, button, 320.0)
+    tab.tap(button)
+  }
+
+  expect tab.is_visible("I am watching.") and tab.texts(css(".ledger h2")) == ["All 1,460 drops"]
+}
+
 // Common screens, and both sides of each width at which the layout changes.
 const sides: List<Int> = [
   320, 344, 375, 430, 480, 500, 501, 540, 600, 667, 700, 701, 740, 800, 835, 1100, 1101, 1920,
@@ -133,6 +151,9 @@ const sides: List<Int> = [
 test "on any screen, the sheet fits, and leaves a strip to swipe however the page is scrolled" {
   set_time_limit(6m)
   tab = open_on_touch_screen(320, 480)
+
+  // A hidden tab is laid out, but not drawn at each size, which would be slow.
+  tab.hide()
   var traps = List<(Int, Int)>()
   for width in sides {
     for height in sides.filter(side => max(side, width) >= 480) {
