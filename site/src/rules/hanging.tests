@@ -44,3 +44,54 @@ test "four pans catch all four leaks of the first saucepan" {
   for _ in 0..4 { expect kitchen.hang_pan() }
   expect missed_in(edit kitchen, 10) == 0
 }
+
+type Spare = Int where 1 <= it < 5
+type Shift = Int where -100 <= it <= 100
+type Helping = Int where 200 <= it <= 1800
+type Punches = Int where 1 <= it <= 3
+
+// The saucepan and its fire are moved aside, and the pans before `spare` hang in a row at the foot
+// of the sheet, on the side that's away from the hole.
+fn ready_for(spare: Spare, hole: Size, helping: Helping, shift: Shift) -> Kitchen {
+  var kitchen = Kitchen(Job { recipe: [(:beet, helping)], holes: [] })
+  kitchen.move_pan(0, Point(450.0 + F64(shift), 150.0), is_paused: true)
+  kitchen.move_fire(Point(450.0 + F64(shift), 420.0))
+  away = if hole < 16 { 1.0 } else { -1.0 }
+  for index in 1..spare {
+    expect kitchen.hang_pan()
+    kitchen.move_pan(index, Point(450.0 + away * 450.0, 940.0 - 140.0 * F64(index)))
+  }
+
+  kitchen
+}
+
+test "whichever pan is next catches any hole's drips, however hard they spurt, in any breeze" (
+  spare: Spare,
+  spot: u8,
+  punches: Punches,
+  helping: Helping,
+  shift: Shift,
+  seconds_before: u8,
+) {
+  hole = Int(spot) % 32
+  var kitchen = ready_for(spare, hole, helping, shift)
+  run(edit kitchen, Int(seconds_before) % 30)
+  for _ in 0..punches { kitchen.punch(kitchen.pans[0].spots[hole].at) }
+  expect kitchen.hang_pan()
+  expect missed_in(edit kitchen, 6) == 0
+}
+
+test "a wall's leak takes one pan, and the next hangs as it would below a sound saucepan" (
+  spot: u8,
+  helping: Helping,
+  shift: Shift,
+) {
+  hole = (Int(spot) % 16 + 24) % 32
+  var kitchen = ready_for(1, hole, helping, shift)
+  kitchen.punch(kitchen.pans[0].spots[hole].at)
+  expect kitchen.hang_pan()
+  var sound = copy kitchen.pans
+  sound[0].spots[hole].bore = 0
+  expect place_for(:skillet, kitchen.pans, kitchen.fire.at)
+    == place_for(:skillet, sound, kitchen.fire.at)
+}
