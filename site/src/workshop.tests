@@ -31,6 +31,7 @@ test "he goes on to each pan that has soup in it, and the notebook keeps what he
   set_time_limit(2m)
   tab = open_workshop()
   tap_with(tab, "Cheese", 420.0, 315.0)
+  tap_with(tab, "Cheese", 285.0, 260.0)
   tap_with(tab, "Cheese", 615.0, 240.0)
   wait(3s)
 

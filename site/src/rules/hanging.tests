@@ -1,5 +1,6 @@
 import ./job { Job, jobs }
 import ./kitchen { Kitchen }
+import ./stuff
 
 // The saucepan's spots at (290, 260) and (420, 310).
 const in_the_wall = 5
@@ -94,4 +95,27 @@ test "a wall's leak takes one pan, and the next hangs as it would below a sound 
   sound[0].spots[hole].bore = 0
   expect place_for(:skillet, kitchen.pans, kitchen.fire.at)
     == place_for(:skillet, sound, kitchen.fire.at)
+}
+
+test "a wall's leaks get their pans in the notebook's order, and solids alone don't leak" {
+  (stuff, sides) = each((stuff.Stuff.beet, [-1.0, 1.0]), (stuff.Stuff.barley, [0.0, 0.0]))
+  var kitchen = Kitchen(Job { recipe: [(stuff, 1400)], holes: [27, in_the_wall] })
+  for side in sides {
+    expect kitchen.hang_pan()
+    across = kitchen.pans[kitchen.pans.size - 1].vessel.at.x - 450.0
+    expect if side == 0.0 { across == 0.0 } else { across * side > 160.0 }
+  }
+}
+
+test "a pan that's hung for a wall's leak goes on catching it, down to the last dribble" {
+  var kitchen = Kitchen(Job { recipe: [(:beet, 850)], holes: [in_the_wall] })
+  expect kitchen.hang_pan()
+  expect missed_in(edit kitchen, 240) == 0 and kitchen.pans[0].spots[in_the_wall].weight == 0
+}
+
+test "with no room to catch a wall's leak, the pan hangs as near to it as it can" {
+  var kitchen = leaking_at([7])
+  kitchen.move_pan(0, Point(450.0, 710.0), is_paused: true)
+  expect kitchen.hang_pan()
+  expect kitchen.pans[1].vessel.at.distance_to(Point(290.0, 860.0)) < 170.0
 }

@@ -15,6 +15,11 @@ pub const drop_volume = 230.0
 const ticks_in_a_spell = 270
 const staunched_ticks = 300
 
+// The breeze keeps up for a spell, and each drip also has a flutter of its own.
+const strongest_breeze = 4.2
+const strongest_flutter = 0.25
+const shortest_reach = 24.0
+
 // This takes in the whole of a hole as it's drawn, from one side of the tin to the other.
 const hole_radius = 13.0
 
@@ -238,12 +243,25 @@ pub fn Spot.leak(edit self, soup_heat: F64, edit soup: Tally, edit room: Room) {
 // For a spell of some seconds, a hole lets out one ingredient and the breeze takes it to one part
 // of the sheet. That's what makes blooms of a clear color, where a well-mixed soup would make mud.
 fn Spot.spurt(self, spell: Int, tick: Int) -> Motion {
-  speed = F64(@weight).sqrt() * F64(@opening()) / 400.0
+  reach = shortest_reach + 96.0 * scatter(spell, @seed) + 7.0 * scatter(tick, @seed)
+  drift = strongest_breeze * jitter(@seed, spell) + strongest_flutter * jitter(@seed, tick)
+  @drip(F64(@weight), reach, drift)
+}
+
+// The drips that are hardest to catch, with this weight of soup behind them.
+pub fn Spot.wildest_drips(self, weight: F64) -> List<Motion> {
+  [-1.0, 1.0].map(
+    way => @drip(weight, shortest_reach, way * (strongest_breeze + strongest_flutter))
+  )
+}
+
+fn Spot.drip(self, weight: F64, reach: F64, drift: F64) -> Motion {
+  speed = weight.sqrt() * F64(@opening()) / 400.0
   Motion {
     at: @face(),
     velocity: @side.outward * if @side == :floor { speed / 3.0 } else { speed },
-    reach: (24.0 + 96.0 * scatter(spell, @seed) + 7.0 * scatter(tick, @seed)).to_int_clamped(),
-    drift: 4.2 * jitter(@seed, spell) + 0.25 * jitter(@seed, tick),
+    reach: reach.to_int_clamped(),
+    drift,
   }
 }
 
