@@ -496,6 +496,47 @@ test "what's tipped back and doesn't fit goes over the rim" {
   expect (kitchen.pans[0].soup.total(), kitchen.ledger().on_paper) == (1800, 200)
 }
 
+// Sound, cool pans with these soups are tipped after some ticks, and then one more passes.
+fn tipped_after(ticks: Int, soups: [Tally]) -> Kitchen {
+  var kitchen = with_soups(soups.map(soup => (soup, 20.0)))
+  for _ in 0..ticks { kitchen.advance() }
+  kitchen.tip_back()
+  kitchen.advance()
+  kitchen
+}
+
+fn tomato(drops: Size) -> Tally { Tally.from([(:tomato, drops)]) }
+
+test "an overflow after tipping takes a fair share of each stuff, whenever it's tipped" {
+  (in_skillet, kept) = each(
+    (200, Tally.from([(:beet, 810), (:saffron, 540), (:tomato, 450)])),
+    (0, Tally.from([(:beet, 900), (:saffron, 600), (:tomato, 300)])),
+  )
+  soup = Tally.from([(:beet, 900), (:saffron, 600)])
+  kitchen = tipped_after(each(0, 20, 40, 60), [soup, tomato(300), tomato(in_skillet)])
+  expect kitchen.pans[0].soup == kept and kitchen.ledger().falling == in_skillet
+}
+
+test "four full pans of tomato leave him some of everything that he brought" {
+  soups = [Tally.from(jobs[0].recipe)] + Model.all[1..].map(model => tomato(model.capacity))
+  var kitchen = tipped_after(each(0, 20, 40), soups)
+  soup = copy kitchen.pans[0].soup
+  expect soup.total() == 1800
+  for (stuff, least) in [
+    (Stuff.leek, 339),
+    (:water, 88),
+    (:beet, 236),
+    (:saffron, 236),
+    (:spinach, 177),
+    (:tomato, 722),
+  ] {
+    expect least <= soup.of(stuff) <= least + 1
+  }
+
+  kitchen.run(5)
+  expect kitchen.pans[0].soup == soup and kitchen.ledger().falling == 0
+}
+
 test "tipped heats average by number of drops, whichever pans are empty" {
   drops = [each(0, 1000), each(0, 300), each(0, 1), each(0, 150), each(0, 40)]
   heats = [90.0, 30.0, 100.0, 55.0, 20.0]
