@@ -466,6 +466,17 @@ pub fn Kitchen.tip_back(edit self) {
     @pans[0].soup.of(stuff) == (old @pans).sum(pan => pan.soup.of(stuff))
   }
 
+  // It keeps as much as fits, which leaves nothing for a later tick to spill by chance, and each
+  // stuff is within a drop of its fair share of that.
+  spec tipped = (old @pans).sum(pan => pan.soup.total())
+  claim @pans[0].soup.total() == min(tipped, 1800)
+  claim if tipped > 1800 {
+    every stuff: Stuff {
+      (@pans[0].soup.of(stuff) * tipped - (old @pans).sum(pan => pan.soup.of(stuff)) * 1800).abs()
+        < tipped
+    }
+  }
+
   claim every index in 1..@pans.size { @pans[index].soup.total() == 0 }
 
   // Patches and falling drops stay where they are, as does everything else.
