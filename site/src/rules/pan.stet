@@ -7,7 +7,7 @@ import ./point { Point }
 import ./room { Drop, Motion, Room, count_at_height, room_heat }
 import ./spot { Spot }
 import ./stuff { Sort, Stuff, liquids }
-import ./tally { Tally }
+import ./tally { Tally, totals_differ_as_each_stuff_does }
 import ./vessel { Model, Vessel }
 
 part specs/pan
@@ -181,6 +181,60 @@ fn Pan.over_the_rim(self, tick: Int) -> Motion {
   }
 }
 
+// Sends these drops of the soup over the rim.
+fn Pan.spill(edit self, spilled: Tally, edit room: Room) {
+  proved require @soup.has_all_of(spilled)
+  claim every kind: Stuff { @soup.of(kind) == (old @soup).of(kind) - spilled.of(kind) }
+  claim @soup.count(:everything) == (old @soup).count(:everything) - spilled.count(:everything)
+  claim @has_only_spilled(old self, room, old room)
+
+  // Each drop goes as if it had slopped a tick after the last, which makes blooms of one color.
+  // They all start at once, so they're thrown at different speeds, or they'd look like one drop.
+  var tick = room.tick
+  for index, stuff in Stuff.all {
+    invariant every kind: Stuff {
+      @soup.of(kind) == (old @soup).of(kind) - if Int(kind) < index { spilled.of(kind) } else { 0 }
+    }
+
+    invariant @has_only_spilled(old self, room, old room)
+
+    spec before = @soup
+    for gone in 0..spilled.of(stuff) {
+      invariant every kind: Stuff {
+        @soup.of(kind) == before.of(kind) - if kind == stuff { gone } else { 0 }
+      }
+
+      invariant @has_only_spilled(old self, room, old room)
+
+      @soup.remove_one(stuff)
+      var motion = @over_the_rim(tick)
+      motion.velocity = motion.velocity * (0.5 + 2.5 * scatter(tick, 8))
+      room.let_fall(Drop { stuff, heat: @heat, motion })
+      tick += 1
+    }
+  }
+
+  proof totals_differ_as_each_stuff_does(old @soup, spilled, @soup)
+}
+
+// Spills what doesn't fit, taking a fair share of each stuff.
+pub fn Pan.overflow(edit self, edit room: Room) {
+  spec total = (old @soup).count(:everything)
+  claim @soup.count(:everything) == min(total, @vessel.model.capacity)
+  claim if total > @vessel.model.capacity {
+    every stuff: Stuff {
+      (@soup.of(stuff) * total - (old @soup).of(stuff) * @vessel.model.capacity).abs() < total
+    }
+  } else {
+    identical(self, old self) and identical(room, old room)
+  }
+
+  claim @has_only_spilled(old self, room, old room)
+
+  excess = @soup.total() - @vessel.model.capacity
+  if excess > 0 { @spill(@soup.portion(excess), edit room) }
+}
+
 // Spills all of the soup over the rim, and lets every patch fall off.
 pub fn Pan.empty_out(edit self, edit room: Room) {
   claim every sort: Sort {
@@ -193,25 +247,7 @@ pub fn Pan.empty_out(edit self, edit room: Room) {
       >= count_at_height(old room.falling, @vessel.at.y, kind) + (old @soup).of(kind)
   }
 
-  // Each drop goes as if it had slopped a tick after the last, which makes blooms of one color.
-  // They all start at once, so they're thrown at different speeds, or they'd look like one drop.
-  var tick = room.tick
-  for index, stuff in Stuff.all {
-    invariant every done: Stuff { Int(done) >= index or @soup.of(done) == 0 }
-    invariant @has_only_spilled(old self, room, old room)
-
-    while @soup.of(stuff) > 0 {
-      invariant every done: Stuff { Int(done) >= index or @soup.of(done) == 0 }
-      invariant @has_only_spilled(old self, room, old room)
-
-      @soup.remove_one(stuff)
-      var motion = @over_the_rim(tick)
-      motion.velocity = motion.velocity * (0.5 + 2.5 * scatter(tick, 8))
-      room.let_fall(Drop { stuff, heat: @heat, motion })
-      tick += 1
-    }
-  }
-
+  @spill(copy @soup, edit room)
   prove every sort: Sort { @soup.count(sort) == 0 }
   spec spilled = room
   for index in 0..@spots.size {

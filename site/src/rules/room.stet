@@ -78,6 +78,15 @@ pub spec fn Room.has_let_fall(self, stuff: Stuff, at: Point, before: Room) -> Bo
     and identical(drop.motion.at, at)
 }
 
+// More drops may be falling, but all else is as it was.
+pub spec fn Room.has_only_added_drops_to(self, before: Room) -> Bool {
+  before.falling.is_prefix_of(@falling)
+    and @tick == before.tick
+    and identical(@paper, before.paper)
+    and identical(@steam, before.steam)
+    and identical(@reports, before.reports)
+}
+
 pub fn Room.report(edit self, what: Happening, at: Point) {
   proved require what is not :stained(_)
 

@@ -40,6 +40,11 @@ pub spec fn Tally.has_all_of(self, other: Tally) -> Bool {
   every stuff: Stuff { @of(stuff) >= other.of(stuff) }
 }
 
+pub proof fn totals_differ_as_each_stuff_does(whole: Tally, part: Tally, rest: Tally) {
+  require every stuff: Stuff { rest.of(stuff) == whole.of(stuff) - part.of(stuff) }
+  claim rest.count(:everything) == whole.count(:everything) - part.count(:everything)
+}
+
 pub spec fn Tally.is_chiefly(self, chief: Stuff) -> Bool {
   @of(chief) > 0 and every stuff: Stuff { @of(chief) >= @of(stuff) }
 }
@@ -53,6 +58,32 @@ pub fn Tally.shared_with(self, other: Tally) -> Int {
   claim 0 <= result <= @total()
 
   Stuff.all.sum(stuff => min(other.of(stuff), @of(stuff)))
+}
+
+// So many of its drops, with each stuff within one of its fair share. What's lost in rounding one
+// share down is carried on to the next.
+pub fn Tally.portion(self, drops: Size) -> Tally {
+  proved require 0 < drops <= @total()
+  claim result.count(:everything) == drops and @has_all_of(result)
+  claim every stuff: Stuff {
+    (result.of(stuff) * @total() - @of(stuff) * drops).abs() < @total()
+  }
+
+  total = @total()
+  var counts = List<Int>(), carried = 0
+  for index, count in @counts {
+    invariant counts.size == index and 0 <= carried < total
+    invariant counts.sum() * total + carried == @counts[..index].sum() * drops
+    invariant every done, share in counts {
+      0 <= share <= @counts[done] and (share * total - @counts[done] * drops).abs() < total
+    }
+
+    due = count * drops + carried
+    counts.push(due / total)
+    carried = due % total
+  }
+
+  Tally { counts }
 }
 
 pub fn Tally.add(edit self, stuff: Stuff, drops: Size) {

@@ -65,11 +65,13 @@ pub spec fn Pan.has_only_steamed(self, before: Pan, room: Room, room_before: Roo
   }
 }
 
-// Whatever has left its soup is falling from the height of the rim.
+// Whatever has left its soup is falling from the height of the rim, and nothing else has changed.
 spec fn Pan.has_only_spilled(self, before: Pan, room: Room, room_before: Room) -> Bool {
-  (every sort: Sort {
-    @count_with(room, sort) == before.count_with(room_before, sort)
-  })
+  identical(self, Pan { ..before, soup: @soup })
+    and room.has_only_added_drops_to(room_before)
+    and (every sort: Sort {
+      @count_with(room, sort) == before.count_with(room_before, sort)
+    })
     and every stuff: Stuff {
       @soup.of(stuff) + count_at_height(room.falling, @vessel.at.y, stuff)
         == before.soup.of(stuff) + count_at_height(room_before.falling, @vessel.at.y, stuff)
