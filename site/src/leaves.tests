@@ -103,6 +103,35 @@ test "an entry is just as it was, after one that couldn't be saved and beside a 
   expect files.size == 2 and files[0] == files[1]
 }
 
+test "an entry that's cut short, even by a byte, counts as damaged" {
+  set_time_limit(6m)
+  tab = open_workshop()
+  solder_first_saucepan(tab)
+  hand_back(tab)
+  _ = wait_for_receipt(tab)
+  for button in ["Download the painting", "Close"] { tab.click(button) }
+  _ = finish_job(tab)
+  tab.click("Daybook")
+  expect comes_to_show(tab, [second, "0d", first, "25d", "Takings: 25d"])
+  id = tab.attribute(css("li:nth-child(1) .entry"), "id") else panic("an entry has an id")
+  key = id["entry-".size..]
+  whole = tab.stored_file(key) else panic("a listed entry is stored")
+  for size in [whole.body.size / 2, whole.body.size - 1] {
+    tab.store_file(key, whole.body[..size])
+    reload(tab)
+    expect saucepan_on_the_fire(tab) == 2
+    tab.click("Daybook")
+    expect comes_to_show(tab, [first, "25d", "Takings: 25d"])
+    expect tab.texts(role(:alert)) == ["1 entry couldn't be read."]
+  }
+
+  open_entry(tab, 1)
+  tab.click("Download the painting")
+  wait(1s)
+  files = tab.downloads()
+  expect files.size == 2 and files[0] == files[1]
+}
+
 test "two tabs that hand back at once keep both entries, and each sees the other tear one out" {
   set_time_limit(5m)
   tabs = [open_workshop(), open_workshop()]
