@@ -1,3 +1,4 @@
+import codec
 import test_tabs { BrowserTab, becomes_true, css, role, wait }
 import ./helpers {
   finish_job, hand_back, open_workshop, reload, saucepan_on_the_fire, solder_first_saucepan,
@@ -130,6 +131,36 @@ test "an entry that's cut short, even by a byte, counts as damaged" {
   wait(1s)
   files = tab.downloads()
   expect files.size == 2 and files[0] == files[1]
+}
+
+// An entry in the layout that people already have saved, with one pixel for each picture.
+const saved_heading = concat([
+  `{"receipt":{"job_number":0,"soup":"leek and beet","holes":[],"returned":"","verdict":"Leek.",`,
+  `"aside":"","lines":[],"remark":null,"total":7},"title":"Study in beet","small_size":69}`,
+])
+
+const saved_png = codec.from_hex(
+  "89504e470d0a1a0a0000000d4948445200000001000000010802000000907753de0000000c49444154789c6398a31c"
+    + "040002700112fb1d99d20000000049454e44ae426082"
+) else panic("it's hex")
+
+test "a saved entry reads whole, and is damaged if it's cut at any byte at all" {
+  set_time_limit(4m)
+  whole = concat([saved_heading.size.zero_pad(10), saved_heading, saved_png, saved_png])
+  tab = open_workshop()
+  tab.click("Pause")
+  for size in 0..=whole.size {
+    tab.store_file("daybook/{size.zero_pad(10)}-cut", whole[..size])
+  }
+
+  tab.click("Daybook")
+  expect becomes_true(1m, () => tab.count(role(:alert)) == 1)
+  expect tab.texts(role(:alert)) == ["{whole.size} entries couldn't be read."]
+  expect contents(tab) == [first, "7d", "Takings: 7d"]
+  open_entry(tab, 1)
+  tab.click("Download the painting")
+  wait(1s)
+  expect tab.downloads().map(file => (file.name, file.body)) == [("Study in beet.png", saved_png)]
 }
 
 test "two tabs that hand back at once keep both entries, and each sees the other tear one out" {
