@@ -3,7 +3,7 @@
 import browser
 import json { Json }
 import page
-import ./picture { Picture }
+import ./picture { Picture, is_cut_short }
 import ./receipt { Receipt }
 
 // A key is this, then the entry's place in the book, and then a random id.
@@ -44,6 +44,7 @@ fn entry_in(id: Text, file: File) -> Entry? {
   full_at = small_at + heading.small_size
   (small, full) =
     (Files.slice(file, small_at, full_at), Files.slice(file, full_at, Files.size(file)))
+  if await is_cut_short(full) { return none }
   Entry { id, receipt: heading.receipt, picture: Picture(heading.title, full, small) }
 }
 

@@ -148,11 +148,14 @@ test "a saved entry reads whole, and is damaged if it's cut at any byte at all" 
   set_time_limit(4m)
   whole = concat([saved_heading.size.zero_pad(10), saved_heading, saved_png, saved_png])
   tab = open_workshop()
-  tab.click("Pause")
+
+  // A hidden tab isn't drawn after each write, which would be slow.
+  tab.hide()
   for size in 0..=whole.size {
     tab.store_file("daybook/{size.zero_pad(10)}-cut", whole[..size])
   }
 
+  tab.show()
   tab.click("Daybook")
   expect becomes_true(1m, () => tab.count(role(:alert)) == 1)
   expect tab.texts(role(:alert)) == ["{whole.size} entries couldn't be read."]

@@ -3,6 +3,9 @@ import browser
 
 const small_width = 200
 
+// Every PNG ends with this chunk: a length of 0, the name IEND, and its checksum.
+const png_ending: List<u8> = [0, 0, 0, 0, 'I', 'E', 'N', 'D', 0xae, 0x42, 0x60, 0x82]
+
 pub data Picture { title: Text, full: File, small: File }
 
 // Gives none if the browser can't make the files.
@@ -23,6 +26,13 @@ pub fn Picture.new(title: Str, full: Blob, small: Blob) -> Picture {
 
 pub fn as_png(contents: Blob, title: Str) -> File {
   File([contents], "{title}.png", type: "image/png")
+}
+
+// It reads only the last few bytes, so it's quick for a whole daybook of paintings.
+pub fn is_cut_short(png: File) -> Bool {
+  size = Files.size(png)
+  if size < png_ending.size { return true }
+  await Files.read_bytes(Files.slice(png, size - png_ending.size, size)) != some(png_ending)
 }
 
 pub fn blank_canvas(width: Int, height: Int) -> HTMLCanvasElement {
