@@ -1,5 +1,7 @@
 # Reviews
 
+The four bugs below have since been fixed, and the owner has settled the four questions. README.md has the rules as they now stand.
+
 ## 2027-01-08, of 96d6e39
 
 Two bugs, neither serious. No panic, and no drop or penny unaccounted for.
