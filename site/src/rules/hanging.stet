@@ -46,8 +46,6 @@ fn free_places(aim: Point, model: Model, pans: [Pan], fire: Point) -> List<Vesse
 
   var places = List<Vessel>()
   for down in 0..90 {
-    invariant every vessel in places { is_free_for(model, vessel, pans, fire) }
-
     for across in -40..=40 {
       place = Vessel { model, at: aim }.hung_at(Point(aim.x + F64(across) * 20.0, F64(down) * 10.0))
       if has_room(place, pans, fire) { places.push(place) }

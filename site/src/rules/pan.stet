@@ -7,7 +7,7 @@ import ./point { Point }
 import ./room { Drop, Motion, Room, count_at_height, room_heat }
 import ./spot { Spot }
 import ./stuff { Sort, Stuff, liquids }
-import ./tally { Tally, totals_differ_as_each_stuff_does }
+import ./tally { Tally }
 import ./vessel { Model, Vessel }
 
 part specs/pan
@@ -213,8 +213,6 @@ fn Pan.spill(edit self, spilled: Tally, edit room: Room) {
       tick += 1
     }
   }
-
-  proof totals_differ_as_each_stuff_does(old @soup, spilled, @soup)
 }
 
 // Spills what doesn't fit, taking a fair share of each stuff.

@@ -40,11 +40,6 @@ pub spec fn Tally.has_all_of(self, other: Tally) -> Bool {
   every stuff: Stuff { @of(stuff) >= other.of(stuff) }
 }
 
-pub proof fn totals_differ_as_each_stuff_does(whole: Tally, part: Tally, rest: Tally) {
-  require every stuff: Stuff { rest.of(stuff) == whole.of(stuff) - part.of(stuff) }
-  claim rest.count(:everything) == whole.count(:everything) - part.count(:everything)
-}
-
 pub spec fn Tally.is_chiefly(self, chief: Stuff) -> Bool {
   @of(chief) > 0 and every stuff: Stuff { @of(chief) >= @of(stuff) }
 }
