@@ -86,7 +86,7 @@ function pageOf(send) {
       }
     },
 
-    // Dabs blue cabbage at a point of the sheet.
+    // Dabs blue cabbage at a point of the sheet, and lets a whole frame pass.
     async dabBlue({ x, y }) {
       await page.press("Cabbage")
       const box =
@@ -94,6 +94,7 @@ function pageOf(send) {
       const at = { x: box.x + x * box.width / 900, y: box.y + y * box.width / 900 }
       await Promise.all(["mousePressed", "mouseReleased"].map(type =>
         send("Input.dispatchMouseEvent", { type, ...at, button: "left", clickCount: 1 })))
+      for (let frame = 0; frame < 2; frame++) await page.run(() => new Promise(requestAnimationFrame))
     },
 
     // Reads the wash, or a print of it, as 90 by 90 pixels of the sheet.
