@@ -1,44 +1,18 @@
-import ./rules/hand { Hand, Item }
+import ./rules/hand { Item }
+import ./rules/helpers {
+  beet_job, dripping_beet_pan, floor_hole, inside_the_hole, leaking_at, run, solder,
+  soldered_beet_pan, tap, under_the_hole, watch_over,
+}
 import ./rules/kitchen { Kitchen }
 import ./rules/lunch { Lunch }
 import ./rules/point { Point }
 
-const beet_job = Job { recipe: [(:beet, 1400)], holes: [14] }
-const his_hole = Point { x: 420.0, y: 310.0 }
-const fresh_hole = Point { x: 560.0, y: 310.0 }
-const just_below = Point { x: 0.0, y: 8.0 }
-
-fn run(edit kitchen: Kitchen, seconds: Int) {
-  for _ in 0..seconds * 60 { kitchen.advance() }
-}
-
-fn tap(edit kitchen: Kitchen, item: Item, at: Point) {
-  var hand = Hand(item, at)
-  hand.press_down(edit kitchen)
-  hand.lift(edit kitchen)
-}
-
-fn solder(edit kitchen: Kitchen, hole: Point) {
-  for item in [Item.rag, :blowlamp, :supply(:solder)] { tap(edit kitchen, item, hole + just_below) }
-  run(edit kitchen, 3)
-}
-
-fn beet_pan() -> Kitchen {
-  var kitchen = Kitchen(beet_job)
-  run(edit kitchen, 2)
-  kitchen
-}
-
-fn soldered_beet_pan() -> Kitchen {
-  var kitchen = beet_pan()
-  solder(edit kitchen, his_hole)
-  kitchen
-}
+// This is just outside the floor, well to the right of his hole.
+const under_sound_tin = Point { x: 560.0, y: 318.0 }
 
 fn handed_back(take kitchen: Kitchen) -> Receipt {
-  var watch = Watch(kitchen.pans[0])
-  while not watch.is_over() { watch.advance(edit kitchen) }
-  receipt_for(0, beet_job, kitchen.pans[0], watch)
+  watch = watch_over(edit kitchen)
+  receipt_for(0, beet_job([floor_hole]), kitchen.pans[0], watch)
 }
 
 fn Receipt.bill(self) -> List<Text> { @lines.map(line => "{line.words}: {in_pence(line.pence)}") }
@@ -58,7 +32,7 @@ test "a soldered hole earns sixpence and a tip" {
 }
 
 test "an untouched pan pleases him just as much, and earns nothing" {
-  receipt = handed_back(beet_pan())
+  receipt = handed_back(dripping_beet_pan())
   expect receipt.holes
     == [HoleLine { place: "Mid floor", patch: "no patch", is_his: true, has_held: false }]
   expect (receipt.returned, receipt.aside) == ("1,359 of 1,400 drops", "Very nearly borscht.")
@@ -71,8 +45,8 @@ test "he pays for fresh cheese, but not for a hammock that gives way, or dough t
     (Item.supply(:cheese), 28, "no patch", 0),
     (Item.supply(:dough), 0, "dough", 0),
   )
-  var kitchen = beet_pan()
-  tap(edit kitchen, stuff, his_hole + just_below)
+  var kitchen = dripping_beet_pan()
+  tap(edit kitchen, stuff, under_the_hole)
   run(edit kitchen, seconds)
   receipt = handed_back(kitchen)
   expect (receipt.holes[0].patch, receipt.holes[0].has_held) == (patch, total > 0)
@@ -81,7 +55,7 @@ test "he pays for fresh cheese, but not for a hammock that gives way, or dough t
 
 test "a rivet in the soup costs the tip" {
   var kitchen = soldered_beet_pan()
-  tap(edit kitchen, :supply(:rivet), Point(420.0, 300.0))
+  tap(edit kitchen, :supply(:rivet), inside_the_hole)
   receipt = handed_back(kitchen)
   expect (receipt.verdict, receipt.total) == ("Beet. Some rivet.", 6)
   expect receipt.bill() == ["To mending 1 hole: 6d"]
@@ -89,7 +63,7 @@ test "a rivet in the soup costs the tip" {
 
 test "pitch in the soup costs everything, though the hole held, and the receipt says why" {
   var kitchen = soldered_beet_pan()
-  tap(edit kitchen, :supply(:pitch), Point(420.0, 300.0))
+  tap(edit kitchen, :supply(:pitch), inside_the_hole)
   receipt = handed_back(kitchen)
   expect (receipt.aside, receipt.holes[0].has_held, receipt.total)
     == ("It tastes of boats.", true, 0)
@@ -98,19 +72,19 @@ test "pitch in the soup costs everything, though the hole held, and the receipt 
 
 test "a hole of the tinker's own costs sixpence if it leaks, and earns nothing if it's mended" {
   var kitchen = soldered_beet_pan()
-  tap(edit kitchen, :punch, fresh_hole)
+  tap(edit kitchen, :punch, under_sound_tin)
   leaking = handed_back(kitchen)
   expect leaking.holes[1]
     == HoleLine { place: "Right floor", patch: "no patch", is_his: false, has_held: false }
   expect leaking.bill() == ["To mending 1 hole: 6d", "Less 1 leak of my own making: −6d"]
   expect (leaking.total, leaking.remark) == (0, none)
-  solder(edit kitchen, fresh_hole)
+  solder(edit kitchen, under_sound_tin)
   mended = handed_back(kitchen)
   expect mended.bill() == ["To mending 1 hole: 6d", "Tip: 3d"] and mended.total == 9
 }
 
 test "a bill that comes to less than nothing says why it's nothing" {
-  var kitchen = beet_pan()
+  var kitchen = dripping_beet_pan()
   run(edit kitchen, 40)
   receipt = handed_back(kitchen)
   expect receipt.bill() == ["Less 2 twentieths of the soup: −2d"]
@@ -119,7 +93,7 @@ test "a bill that comes to less than nothing says why it's nothing" {
 
 test "a patch on sound tin, or a hole in another pan, isn't on the receipt" {
   var kitchen = soldered_beet_pan()
-  tap(edit kitchen, :supply(:dough), fresh_hole + just_below)
+  tap(edit kitchen, :supply(:dough), under_sound_tin)
   expect kitchen.hang_pan()
   tap(edit kitchen, :punch, kitchen.pans[1].spots[8].at)
   expect kitchen.pans[1].open_holes() == 1
@@ -128,7 +102,7 @@ test "a patch on sound tin, or a hole in another pan, isn't on the receipt" {
 }
 
 test "with the milk pan taken down, he tastes the skillet, and its soup is tipped back" {
-  var kitchen = Kitchen(Job { ..beet_job, holes: [] }), lunch = Lunch(), heard = List<Text>()
+  var kitchen = leaking_at([]), lunch = Lunch(), heard = List<Text>()
   for _ in 0..2 { expect kitchen.hang_pan() }
   kitchen.take_down(:milk_pan)
   for _ in 0..100 { kitchen.pour(:saffron, Point(450.0, 680.0)) }

@@ -1,3 +1,4 @@
+import ./helpers { watch_over }
 import ./job { jobs }
 import ./kitchen { Kitchen }
 
@@ -42,8 +43,7 @@ test "a pan that came with no soup has none missing" {
 test "a hole that he brought is his, widened or not, and any other is the tinker's" {
   var kitchen = Kitchen(jobs[2])
   for spot in [6, 12, 12] { kitchen.punch(kitchen.pans[0].spots[spot].at) }
-  var watch = Watch(kitchen.pans[0])
-  while not watch.is_over() { watch.advance(edit kitchen) }
+  watch = watch_over(edit kitchen)
   expect holes_of(kitchen.pans[0], jobs[2], watch).map(hole => hole.is_his)
     == [true, true, false, true, true, true]
 }

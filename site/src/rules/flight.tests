@@ -1,7 +1,6 @@
+import ./helpers { distant_fire }
 import ./stuff { Stuff }
 import ./tally { Tally }
-
-const distant_fire = Fire { at: Point { x: 50.0, y: 850.0 } }
 
 // Its walls are at 400 and 500, its rim is at 300 and its floor is at 400.
 const mug = Vessel { model: :mug, at: Point { x: 450.0, y: 300.0 } }

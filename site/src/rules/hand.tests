@@ -1,4 +1,5 @@
-import ./job { Job, jobs }
+import ./helpers { Spare, empty_kitchen, leaking_at, under_the_hole, wall_hole }
+import ./job { jobs }
 
 const bare_paper = Point { x: 200.0, y: 700.0 }
 
@@ -48,7 +49,7 @@ test "the tongs move the pan that they took hold of, and no other" {
 
 test "the tongs keep their pan while another comes and goes, and lose one that's taken down" {
   (gone, rim) = each((Model.milk_pan, Point(200.0, 650.0)), (Model.skillet, Point(450.0, 650.0)))
-  var kitchen = Kitchen(Job { recipe: [], holes: [] })
+  var kitchen = empty_kitchen()
   for _ in 0..2 { expect kitchen.hang_pan() }
   var hand = Hand(:tongs, Point(450.0, 680.0))
   hand.press_down(edit kitchen)
@@ -69,7 +70,7 @@ test "the tongs can lift the saucepan by its middle" {
 
 // The tongs have hold of a sound saucepan of beet, which has been on the fire for two seconds.
 fn gripping_beet_pan() -> (Hand, Kitchen) {
-  var kitchen = Kitchen(Job { recipe: [(:beet, 1400)], holes: [] })
+  var kitchen = leaking_at([])
   var hand = Hand(:tongs, Point(450.0, 200.0))
   wait(2 * 60, edit hand, edit kitchen)
   hand.press_down(edit kitchen)
@@ -113,7 +114,7 @@ test "rocking that began before a pause goes on after it, though the pan was mov
 
 // Five sound pans. The milk pan is close under the saucepan, and the fire is close beside it.
 fn crowded_kitchen() -> Kitchen {
-  var kitchen = Kitchen(Job { recipe: [], holes: [] })
+  var kitchen = empty_kitchen()
   kitchen.move_fire(Point(628.0, 420.0))
   expect kitchen.hang_pan()
   kitchen.move_pan(1, Point(450.0, 368.0))
@@ -142,7 +143,7 @@ test "from anywhere inside a pan, the punch and the tongs go for that pan" {
 
 test "a touch of the blowlamp lets solder take, and a long blast melts it" {
   var kitchen = Kitchen(jobs[0])
-  var hand = Hand(:blowlamp, kitchen.pans[0].spots[5].face())
+  var hand = Hand(:blowlamp, kitchen.pans[0].spots[wall_hole].face())
   hand.press_down(edit kitchen)
   wait(20, edit hand, edit kitchen)
   kitchen.dab(:solder, hand.at)
@@ -160,11 +161,10 @@ test "the bellows keep the fire roaring while they're held" {
 
 // Most of these places are on or near a pan.
 type Step = Int where 0 <= it <= 20
-type Spare = Model where it != :saucepan
 type Move = pick_up(Item) | go(across: Step, down: Step) | press | lift | hang | take_down(Spare)
 
 fn play(moves: [Move]) -> Kitchen {
-  var kitchen = Kitchen(jobs[0]), hand = Hand(:supply(:dough), Point(420.0, 318.0))
+  var kitchen = Kitchen(jobs[0]), hand = Hand(:supply(:dough), under_the_hole)
   for move in moves {
     match move {
       :pick_up(item) => hand = Hand(item, hand.at)

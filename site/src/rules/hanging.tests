@@ -1,16 +1,7 @@
+import ./helpers { Spare, floor_hole, leaking_at, run, wall_hole }
 import ./job { Job, jobs }
 import ./kitchen { Kitchen }
 import ./stuff
-
-// The saucepan's spots at (290, 260) and (420, 310).
-const in_the_wall = 5
-const in_the_floor = 14
-
-fn leaking_at(holes: [Size]) -> Kitchen { Kitchen(Job { recipe: [(:beet, 1400)], holes }) }
-
-fn run(edit kitchen: Kitchen, seconds: Int) {
-  for _ in 0..seconds * 60 { kitchen.advance() }
-}
 
 // How many drops reach the paper in this time, once those on their way down have had time to land.
 fn missed_in(edit kitchen: Kitchen, seconds: Int) -> Int {
@@ -33,7 +24,7 @@ test "a wall's hole that's above the soup doesn't count" {
 }
 
 test "a floor's leak gets the first pan, and a wall's the next" {
-  var kitchen = leaking_at([in_the_wall, in_the_floor])
+  var kitchen = leaking_at([wall_hole, floor_hole])
   expect kitchen.hang_pan() and kitchen.hang_pan()
   expect kitchen.pans[1].vessel.at == Point(420.0, 500.0)
   expect missed_in(edit kitchen, 20) == 0 and kitchen.pans[2].soup.of(:beet) > 15
@@ -46,7 +37,6 @@ test "four pans catch all four leaks of the first saucepan" {
   expect missed_in(edit kitchen, 10) == 0
 }
 
-type Spare = Int where 1 <= it < 5
 type Shift = Int where -100 <= it <= 100
 type Helping = Int where 200 <= it <= 1800
 type Punches = Int where 1 <= it <= 3
@@ -58,7 +48,7 @@ fn ready_for(spare: Spare, hole: Size, helping: Helping, shift: Shift) -> Kitche
   kitchen.move_pan(0, Point(450.0 + F64(shift), 150.0), is_paused: true)
   kitchen.move_fire(Point(450.0 + F64(shift), 420.0))
   away = if hole < 16 { 1.0 } else { -1.0 }
-  for index in 1..spare {
+  for index in 1..Int(spare) {
     expect kitchen.hang_pan()
     kitchen.move_pan(index, Point(450.0 + away * 450.0, 940.0 - 140.0 * F64(index)))
   }
@@ -88,7 +78,7 @@ test "a wall's leak takes one pan, and the next hangs as it would below a sound 
   shift: Shift,
 ) {
   hole = (Int(spot) % 16 + 24) % 32
-  var kitchen = ready_for(1, hole, helping, shift)
+  var kitchen = ready_for(:milk_pan, hole, helping, shift)
   kitchen.punch(kitchen.pans[0].spots[hole].at)
   expect kitchen.hang_pan()
   var sound = copy kitchen.pans
@@ -99,7 +89,7 @@ test "a wall's leak takes one pan, and the next hangs as it would below a sound 
 
 test "a wall's leaks get their pans in the notebook's order, and solids alone don't leak" {
   (stuff, sides) = each((stuff.Stuff.beet, [-1.0, 1.0]), (stuff.Stuff.barley, [0.0, 0.0]))
-  var kitchen = Kitchen(Job { recipe: [(stuff, 1400)], holes: [27, in_the_wall] })
+  var kitchen = Kitchen(Job { recipe: [(stuff, 1400)], holes: [27, wall_hole] })
   for side in sides {
     expect kitchen.hang_pan()
     across = kitchen.pans[kitchen.pans.size - 1].vessel.at.x - 450.0
@@ -108,9 +98,9 @@ test "a wall's leaks get their pans in the notebook's order, and solids alone do
 }
 
 test "a pan that's hung for a wall's leak goes on catching it, down to the last dribble" {
-  var kitchen = Kitchen(Job { recipe: [(:beet, 850)], holes: [in_the_wall] })
+  var kitchen = Kitchen(Job { recipe: [(:beet, 850)], holes: [wall_hole] })
   expect kitchen.hang_pan()
-  expect missed_in(edit kitchen, 240) == 0 and kitchen.pans[0].spots[in_the_wall].weight == 0
+  expect missed_in(edit kitchen, 240) == 0 and kitchen.pans[0].spots[wall_hole].weight == 0
 }
 
 test "with no room to catch a wall's leak, the pan hangs as near to it as it can" {

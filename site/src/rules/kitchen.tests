@@ -1,3 +1,7 @@
+import ./helpers {
+  Spare, dripping_beet_pan, empty_kitchen, floor_hole, fully_hung, inside_the_hole, leaking_at, run,
+  solder, soldered_beet_pan, under_the_hole, wall_hole,
+}
 import ./job { jobs }
 import ./material { Material }
 import ./patch { Patch, PatchSize, complete, largest_patch }
@@ -6,29 +10,19 @@ import ./spoon { spoonful }
 import ./spot { Spot }
 import ./verdict { taste }
 
-// The saucepan's fifteenth spot is in its floor, over the fire.
-const over_fire = 14
-const under_the_hole = Point { x: 420.0, y: 319.0 }
-
-fn leaking_at(holes: [Size]) -> Kitchen { Kitchen(Job { recipe: [(:beet, 1400)], holes }) }
-
-fn Kitchen.run(edit self, seconds: Int) {
-  for _ in 0..seconds * 60 { @advance() }
-}
-
 fn Kitchen.has_seen(self, what: Happening) -> Bool {
   @room.reports.any(report => report.what == what)
 }
 
 test "a sound pan loses nothing but steam" {
   var kitchen = leaking_at([])
-  kitchen.run(30)
+  run(edit kitchen, 30)
   expect kitchen.ledger().on_paper == 0 and kitchen.ledger().as_steam > 0
 }
 
 test "each drop that's counted on the paper is reported as a stain of the same stuff" {
   var kitchen = Kitchen(jobs[0])
-  kitchen.run(30)
+  run(edit kitchen, 30)
   reports = kitchen.take_reports()
   expect kitchen.ledger().on_paper > 200
   for stuff in Stuff.all {
@@ -40,8 +34,8 @@ test "each drop that's counted on the paper is reported as a stain of the same s
 
 test "drips dampen the flame until the tin is too cold for sugar" {
   (seconds, what) = each((2, Happening.stuck(:sugar)), (30, Happening.refused(:sugar, :too_cold)))
-  var kitchen = leaking_at([over_fire, 17])
-  kitchen.run(seconds)
+  var kitchen = leaking_at([floor_hole, 17])
+  run(edit kitchen, seconds)
   kitchen.dab(:sugar, under_the_hole)
   expect kitchen.has_seen(what)
 }
@@ -52,13 +46,13 @@ const solids: List<Stuff> = [
 
 test "only soup steams in the flame and dampens it, and only fuel fans it" {
   stuff = Stuff.all[each(0..Stuff.all.size)]
-  var kitchen = Kitchen(Job { recipe: [], holes: [] })
+  var kitchen = empty_kitchen()
   for _ in 0..20 {
     kitchen.pour(stuff, Point(450.0, 380.0))
     kitchen.advance()
   }
 
-  kitchen.run(2)
+  run(edit kitchen, 2)
   (steam, strength) = (kitchen.room.steam.of(stuff), kitchen.fire.strength)
   expect kitchen.room.paper.of(stuff) == 20 - steam
   expect if solids.has(stuff) { steam == 0 } else { 0 < steam < 20 }
@@ -67,15 +61,15 @@ test "only soup steams in the flame and dampens it, and only fuel fans it" {
 }
 
 test "barley that's poured in finds the hole and swells, and then the tin dries for solder" {
-  var kitchen = leaking_at([over_fire])
-  kitchen.run(3)
+  var kitchen = leaking_at([floor_hole])
+  run(edit kitchen, 3)
   kitchen.dab(:solder, under_the_hole)
   expect kitchen.has_seen(:refused(:solder, :too_wet))
   for _ in 0..4 { kitchen.pour(:barley, Point(500.0, 100.0)) }
-  kitchen.run(16)
+  run(edit kitchen, 16)
   expect kitchen.pans[0].open_holes() == 0
   kitchen.dab(:solder, under_the_hole)
-  kitchen.run(120)
+  run(edit kitchen, 120)
   expect kitchen.pans[0].open_holes() == 0 and kitchen.pans[0].soup.of(:barley) == 4
 }
 
@@ -83,21 +77,21 @@ test "above a pan, a dab marks the paper and a pour joins the soup" {
   var kitchen = leaking_at([])
   kitchen.dab(:tomato, Point(450.0, 80.0))
   kitchen.pour(:cabbage, Point(450.0, 80.0))
-  kitchen.run(2)
+  run(edit kitchen, 2)
   expect kitchen.room.paper == Tally.from([(:tomato, 1)])
   expect kitchen.pans[0].soup.of(:cabbage) == 1
 }
 
 test "whatever is let go inside a sound pan joins its soup, even beside the tin" {
   stuff = Stuff.all[each(0..Stuff.all.size)]
-  var kitchen = Kitchen(Job { recipe: [], holes: [] })
+  var kitchen = empty_kitchen()
   kitchen.dab(stuff, each(Point(420.0, 305.0), Point(295.0, 220.0), Point(605.0, 220.0)))
-  kitchen.run(1)
+  run(edit kitchen, 1)
   expect kitchen.pans[0].soup == Tally.from([(stuff, 1)])
 }
 
 test "a hole can be patched from just inside the pan, where a liquid joins the soup" {
-  var kitchen = leaking_at([over_fire])
+  var kitchen = leaking_at([floor_hole])
   for stuff in [Stuff.dough, :tomato] { kitchen.dab(stuff, Point(420.0, 305.0)) }
   kitchen.advance()
   expect kitchen.has_seen(:stuck(:dough)) and kitchen.pans[0].soup.of(:tomato) == 1
@@ -108,26 +102,25 @@ type Step = Int where 0 <= it <= 90
 test "whatever is poured, wherever, soon comes to rest" (stuff: Stuff, across: Step, down: Step) {
   var kitchen = leaking_at([])
   kitchen.pour(stuff, Point(F64(across) * 10.0, F64(down) * 10.0))
-  kitchen.run(5)
+  run(edit kitchen, 5)
   expect kitchen.ledger().falling == 0
 }
 
 test "a pan is hung under a leak, and a hole in that one feeds the next" {
   var kitchen = leaking_at([22])
   expect kitchen.hang_pan()
-  kitchen.run(20)
+  run(edit kitchen, 20)
   milk_pan = kitchen.pans[1].vessel
   for _ in 0..40 { kitchen.pour(:saffron, milk_pan.at) }
   kitchen.punch(Point(milk_pan.at.x, milk_pan.floor()))
   expect kitchen.hang_pan()
-  kitchen.run(40)
+  run(edit kitchen, 40)
   expect kitchen.pans[2].soup.of(:beet) > 0 and kitchen.pans[2].soup.of(:saffron) > 0
   expect kitchen.ledger().on_paper == 0
 }
 
 test "there are four pans to spare, and room for them all" {
-  var kitchen = Kitchen(jobs[each(0..jobs.size)])
-  for _ in 0..4 { expect kitchen.hang_pan() }
+  var kitchen = fully_hung(Kitchen(jobs[each(0..jobs.size)]))
   expect not kitchen.hang_pan()
 }
 
@@ -145,7 +138,7 @@ test "a rivet that's still sinking goes with its pan" {
   kitchen.pour(:rivet, Point(350.0, 285.0))
   kitchen.move_pan(0, each(Point(600.0, 150.0), Point(450.0, 120.0)))
   expect kitchen.room.falling[0].motion.at == kitchen.pans[0].vessel.at + Point(-100.0, 135.0)
-  kitchen.run(2)
+  run(edit kitchen, 2)
   expect kitchen.pans[0].soup.of(:rivet) == 1
 }
 
@@ -158,12 +151,12 @@ test "a pan that's moved catches a drop in its mouth, but not through its wall" 
   var kitchen = leaking_at([])
   kitchen.pour(:tomato, drop_at)
   kitchen.move_pan(0, pan_to)
-  kitchen.run(2)
+  run(edit kitchen, 2)
   expect (kitchen.pans[0].soup.of(:tomato), kitchen.room.paper.of(:tomato)) == (caught, 1 - caught)
 }
 
 test "nothing hovers between two leaks" (stuff: Stuff, across: Step, down: Step) {
-  var kitchen = leaking_at([5, over_fire, 15, 22, 27])
+  var kitchen = leaking_at([wall_hole, floor_hole, 15, 22, 27])
   kitchen.pour(stuff, Point(270.0 + F64(across) * 4.0, 60.0 + F64(down) * 3.0))
 
   // This stops when it first lands, since a drop that becomes a patch may melt and fall again.
@@ -174,29 +167,28 @@ test "nothing hovers between two leaks" (stuff: Stuff, across: Step, down: Step)
 }
 
 test "a dab of water saves burning sugar" {
-  var kitchen = leaking_at([over_fire])
-  kitchen.run(2)
+  var kitchen = dripping_beet_pan()
   for _ in 0..4 { kitchen.dab(:sugar, under_the_hole) }
   for _ in 0..40 {
-    if not kitchen.has_seen(:ignited) { kitchen.run(1) }
+    if not kitchen.has_seen(:ignited) { run(edit kitchen, 1) }
   }
 
   for _ in 0..4 { kitchen.dab(:water, under_the_hole) }
-  kitchen.run(6)
+  run(edit kitchen, 6)
   expect kitchen.has_seen(:ignited) and kitchen.pans[0].open_holes() == 0
 }
 
 test "a mended pan loses nothing but steam" {
-  var kitchen = leaking_at([over_fire])
+  var kitchen = leaking_at([floor_hole])
   kitchen.torch(under_the_hole, 100.0)
   kitchen.dab(:solder, under_the_hole)
-  kitchen.run(60)
+  run(edit kitchen, 60)
   ledger = kitchen.ledger()
   expect ledger.as_steam > 0 and ledger.in_pans == 1401 - ledger.as_steam
 }
 
 test "pitch melts off a pan that's over the fire, and holds on one that's below it" {
-  var kitchen = leaking_at([over_fire])
+  var kitchen = leaking_at([floor_hole])
   expect kitchen.hang_pan()
   below = kitchen.pans[1].vessel
   kitchen.punch(Point(below.at.x, below.floor()))
@@ -206,29 +198,22 @@ test "pitch melts off a pan that's over the fire, and holds on one that's below 
   }
 
   expect kitchen.pans.map(pan => pan.open_holes()) == [0, 0]
-  kitchen.run(30)
+  run(edit kitchen, 30)
   expect kitchen.has_seen(:failed(:pitch, :heat))
   expect kitchen.pans.map(pan => pan.open_holes()) == [1, 0]
 }
 
-// All five pans, with nothing in any of them.
-fn fully_hung() -> Kitchen {
-  var kitchen = Kitchen(Job { recipe: [], holes: [] })
-  while kitchen.hang_pan() {}
-  kitchen
-}
-
 test "what falls into a pan joins that pan's soup, and no other" {
   index = each(0..5)
-  var kitchen = fully_hung()
+  var kitchen = fully_hung(empty_kitchen())
   for stuff in [Stuff.tomato, :rivet] { kitchen.pour(stuff, kitchen.pans[index].vessel.at) }
-  kitchen.run(2)
+  run(edit kitchen, 2)
   expect kitchen.pans[index].soup == Tally.from([(:tomato, 1), (:rivet, 1)])
 }
 
 test "any pan can be punched, and then mended with the rag, the blowlamp and solder" {
   index = each(0..5)
-  var kitchen = fully_hung()
+  var kitchen = fully_hung(empty_kitchen())
   hole = kitchen.pans[index].spots[9].face()
   kitchen.punch(hole)
   kitchen.torch(hole, 80.0)
@@ -241,11 +226,11 @@ test "any pan can be punched, and then mended with the rag, the blowlamp and sol
 }
 
 test "barley passes over a hole that's mended, for one that still leaks" {
-  var kitchen = leaking_at([over_fire, 18])
+  var kitchen = leaking_at([floor_hole, 18])
   kitchen.torch(under_the_hole, 100.0)
   kitchen.dab(:solder, under_the_hole)
   kitchen.pour(:barley, Point(420.0, 250.0))
-  kitchen.run(3)
+  run(edit kitchen, 3)
   expect kitchen.pans[0].spots[18].patch?.material == some(:barley)
 }
 
@@ -269,7 +254,7 @@ type Handling = fill(PanNumber, Stuff) | carry(PanNumber, across: Step, down: St
 test "however sound pans are carried about, a shallow soup loses nothing but steam" (
   handlings: List<Handling>,
 ) {
-  var kitchen = fully_hung(), model = List.filled(5, Tally())
+  var kitchen = fully_hung(empty_kitchen()), model = List.filled(5, Tally())
   for handling in handlings {
     match handling {
       // A pan that was over half full could rightly slop.
@@ -282,7 +267,7 @@ test "however sound pans are carried about, a shallow soup loses nothing but ste
     }
   }
 
-  kitchen.run(1)
+  run(edit kitchen, 1)
   for stuff in Stuff.all {
     lost = List.filled_by(5, index => model[index].of(stuff) - kitchen.pans[index].soup.of(stuff))
     expect lost.all(drops => drops >= 0) and lost.sum() == kitchen.room.steam.of(stuff)
@@ -293,36 +278,35 @@ const in_the_soup = Point { x: 420.0, y: 280.0 }
 
 test "what's dropped in the soup above a soldered hole stays in, and leaves the mend alone" {
   stuff = each(Stuff.barley, Stuff.rivet)
-  var kitchen = leaking_at([over_fire])
+  var kitchen = leaking_at([floor_hole])
   kitchen.torch(under_the_hole, 100.0)
   kitchen.dab(:solder, under_the_hole)
   for _ in 0..20 { kitchen.pour(stuff, in_the_soup) }
-  kitchen.run(3)
+  run(edit kitchen, 3)
   expect (kitchen.pans[0].soup.of(stuff), kitchen.pans[0].open_holes()) == (20, 0)
 }
 
 test "solder takes on either edge of a dried hole, but not from the soup above it" {
   (at, leaks) =
     each((under_the_hole, 0), (Point(424.0, 302.0), 0), (Point(420.0, 296.0), 1), (in_the_soup, 1))
-  var kitchen = leaking_at([over_fire])
-  kitchen.run(2)
+  var kitchen = dripping_beet_pan()
   kitchen.wipe(under_the_hole)
   kitchen.dab(:solder, at)
-  kitchen.run(2)
+  run(edit kitchen, 2)
   expect (kitchen.pans[0].open_holes(), kitchen.pans[0].soup.of(:solder)) == (leaks, leaks)
 }
 
 test "what's poured into a pan's mouth goes in, even beside a hole at the rim" {
   var kitchen = leaking_at([0])
   for _ in 0..20 { kitchen.pour(:tomato, Point(320.0, 145.0)) }
-  kitchen.run(1)
+  run(edit kitchen, 1)
   expect kitchen.pans[0].soup.of(:tomato) == 20
 }
 
 test "water that's dabbed on the coals, or at the top of the flame, dampens the fire" {
   var kitchen = leaking_at([])
   kitchen.dab(:water, Point(450.0, each(435.0, 335.0)))
-  kitchen.run(1)
+  run(edit kitchen, 1)
   expect kitchen.fire.strength < 1.0
 }
 
@@ -332,32 +316,17 @@ type DownFire = Int where -127 <= it < 30
 
 test "a dab anywhere on the fire does what a drip would" (across: AcrossFire, down: DownFire) {
   stuff = each(Stuff.water, Stuff.sugar)
-  var kitchen = Kitchen(Job { recipe: [], holes: [] })
+  var kitchen = empty_kitchen()
   kitchen.move_fire(Point(450.0, 700.0))
   kitchen.dab(stuff, kitchen.fire.at + Point(F64(across), F64(down)))
-  kitchen.run(1)
+  run(edit kitchen, 1)
   expect if stuff == :water { kitchen.fire.strength < 1.0 } else { kitchen.fire.strength > 1.0 }
-}
-
-// Rag, a touch of blowlamp and a dab of solder, and then three seconds' wait.
-fn Kitchen.solder(edit self, at: Point) {
-  @wipe(at)
-  @torch(at, 60.0)
-  for _ in 0..4 { @dab(:solder, at) }
-  @run(3)
-}
-
-fn soldered_beet_pan() -> Kitchen {
-  var kitchen = leaking_at([over_fire])
-  kitchen.run(2)
-  kitchen.solder(Point(420.0, 318.0))
-  kitchen
 }
 
 test "barley that's poured at the inner edge of a soldered hole stays in the soup" {
   var kitchen = soldered_beet_pan()
   for _ in 0..20 { kitchen.pour(:barley, Point(420.0, 299.0)) }
-  kitchen.run(8)
+  run(edit kitchen, 8)
   expect (kitchen.pans[0].soup.of(:barley), kitchen.room.paper.of(:barley)) == (20, 0)
   expect kitchen.pans[0].open_holes() == 0
 }
@@ -370,7 +339,7 @@ test "whatever is let go just inside a sealed hole of any pan joins its patch or
   index: PanNumber,
   hole: u8,
 ) {
-  var mended = Kitchen(Job { recipe: [], holes: [] })
+  var mended = empty_kitchen()
   for _ in 0..index { expect mended.hang_pan() }
   edit spot = mended.pans[index].spots[Int(hole) % mended.pans[index].spots.size]
   spot = Spot {
@@ -394,45 +363,43 @@ test "whatever is let go just inside a sealed hole of any pan joins its patch or
 
 test "from a hole's inner edge, what doesn't stick only falls out if the hole is open or weeping" {
   (patches, kept) = each((List<Stuff>(), 0), ([:rivet], 0), ([:dough], 0), ([:cheese], 1))
-  var kitchen = leaking_at([over_fire])
-  kitchen.run(2)
+  var kitchen = dripping_beet_pan()
   for stuff in patches { kitchen.dab(stuff, under_the_hole) }
-  kitchen.dab(:solder, Point(420.0, 300.0))
-  kitchen.run(3)
+  kitchen.dab(:solder, inside_the_hole)
+  run(edit kitchen, 3)
   expect kitchen.has_seen(:refused(:solder, :too_wet))
   expect (kitchen.pans[0].soup.of(:solder), kitchen.room.paper.of(:solder)) == (kept, 1 - kept)
 }
 
 test "from a sealed hole's inner edge, a stronger material still replaces the patch" {
-  var kitchen = leaking_at([over_fire])
+  var kitchen = leaking_at([floor_hole])
   kitchen.dab(:pitch, under_the_hole)
-  kitchen.dab(:rivet, Point(420.0, 300.0))
-  expect kitchen.pans[0].spots[over_fire].patch?.material == some(:rivet)
+  kitchen.dab(:rivet, inside_the_hole)
+  expect kitchen.pans[0].spots[floor_hole].patch?.material == some(:rivet)
   expect kitchen.pans[0].soup.of(:pitch) == 1
 }
 
 test "a rivet slides off solder, onto the paper from outside and into the soup from inside" {
   (at, kept, words) =
-    each((Point(450.0, 330.0), 0, "Beet."), (Point(420.0, 300.0), 1, "Beet. Some rivet."))
+    each((Point(450.0, 330.0), 0, "Beet."), (inside_the_hole, 1, "Beet. Some rivet."))
   var kitchen = soldered_beet_pan()
-  mend = copy kitchen.pans[0].spots[over_fire]
+  mend = copy kitchen.pans[0].spots[floor_hole]
   kitchen.dab(:rivet, at)
-  expect kitchen.pans[0].spots[over_fire] == mend
+  expect kitchen.pans[0].spots[floor_hole] == mend
   expect kitchen.has_seen(:refused(:rivet, :crowded))
-  kitchen.run(8)
+  run(edit kitchen, 8)
   pan = kitchen.pans[0]
-  expect pan.spots[over_fire].patch is some(Patch { material: :solder, drops: 4, .. })
+  expect pan.spots[floor_hole].patch is some(Patch { material: :solder, drops: 4, .. })
   expect (pan.soup.of(:solder), pan.open_holes()) == (0, 0)
   expect (pan.soup.of(:rivet), kitchen.room.paper.of(:rivet)) == (kept, 1 - kept)
   expect taste(spoonful(pan.soup), pan.heat).words == words
 }
 
 test "solder on a riveted hole takes, and the rivet joins the soup" {
-  var kitchen = leaking_at([over_fire])
-  kitchen.run(2)
-  kitchen.dab(:rivet, Point(420.0, 318.0))
-  kitchen.run(3)
-  kitchen.solder(Point(420.0, 318.0))
+  var kitchen = dripping_beet_pan()
+  kitchen.dab(:rivet, under_the_hole)
+  run(edit kitchen, 3)
+  solder(edit kitchen, under_the_hole)
   expect kitchen.has_seen(:stuck(:solder))
   expect (kitchen.pans[0].soup.of(:rivet), kitchen.pans[0].open_holes()) == (1, 0)
 }
@@ -446,23 +413,23 @@ test "the punch knocks solder out" {
 test "barley that has sunk is part of the soup, and doesn't lodge in a hole that's punched under it" {
   var kitchen = leaking_at([])
   for _ in 0..4 { kitchen.pour(:barley, in_the_soup) }
-  kitchen.run(2)
+  run(edit kitchen, 2)
   kitchen.punch(under_the_hole)
-  kitchen.run(8)
+  run(edit kitchen, 8)
   expect (kitchen.pans[0].soup.of(:barley), kitchen.pans[0].open_holes()) == (4, 1)
 }
 
 test "a newly hung pan keeps a drop that it's hung around" {
-  var kitchen = Kitchen(Job { recipe: [], holes: [] })
-  kitchen.pour(:tomato, fully_hung().pans[1].vessel.at + Point(0.0, 40.0))
+  var kitchen = empty_kitchen()
+  kitchen.pour(:tomato, fully_hung(empty_kitchen()).pans[1].vessel.at + Point(0.0, 40.0))
   expect kitchen.hang_pan()
-  kitchen.run(1)
+  run(edit kitchen, 1)
   expect kitchen.pans[1].soup == Tally.from([(:tomato, 1)])
 }
 
 // Sound pans, each with a soup at some heat. The first is the saucepan.
 fn with_soups(soups: [(Tally, F64)]) -> Kitchen {
-  var kitchen = Kitchen(Job { recipe: [], holes: [] })
+  var kitchen = empty_kitchen()
   for index, (soup, heat) in soups {
     if index > 0 { expect kitchen.hang_pan() }
     kitchen.pans[index].soup = soup
@@ -492,7 +459,7 @@ test "what's tipped back and doesn't fit goes over the rim" {
   kitchen.tip_back()
   kitchen.advance()
   expect (kitchen.pans[0].soup.total(), kitchen.ledger().falling) == (1800, 200)
-  kitchen.run(5)
+  run(edit kitchen, 5)
   expect (kitchen.pans[0].soup.total(), kitchen.ledger().on_paper) == (1800, 200)
 }
 
@@ -533,7 +500,7 @@ test "four full pans of tomato leave him some of everything that he brought" {
     expect least <= soup.of(stuff) <= least + 1
   }
 
-  kitchen.run(5)
+  run(edit kitchen, 5)
   expect kitchen.pans[0].soup == soup and kitchen.ledger().falling == 0
 }
 
@@ -548,19 +515,13 @@ test "tipped heats average by number of drops, whichever pans are empty" {
   expect kitchen.pans[0].heat.is_near(expected, 0.000001)
 }
 
-fn beet_and_all_four() -> Kitchen {
-  var kitchen = leaking_at([])
-  for _ in 0..4 { expect kitchen.hang_pan() }
-  kitchen
-}
-
 fn Kitchen.models(self) -> List<Model> { @pans.map(pan => pan.vessel.model) }
 
 const in_the_skillet = Point { x: 450.0, y: 680.0 }
 const skillet_floor = Point { x: 440.0, y: 710.0 }
 
 test "the skillet is taken down, and no other pan moves" {
-  var kitchen = beet_and_all_four()
+  var kitchen = fully_hung(leaking_at([]))
   before = copy kitchen.pans
   expect before[1..].map(pan => pan.vessel.at)
     == [Point(450.0, 500.0), Point(450.0, 650.0), Point(450.0, 770.0), Point(290.0, 790.0)]
@@ -571,10 +532,10 @@ test "the skillet is taken down, and no other pan moves" {
 }
 
 test "a pan that's been taken down catches no pour, dab or punch" {
-  var kitchen = beet_and_all_four()
+  var kitchen = fully_hung(leaking_at([]))
   kitchen.take_down(:skillet)
   for _ in 0..10 { kitchen.pour(:saffron, in_the_skillet) }
-  kitchen.run(3)
+  run(edit kitchen, 3)
   expect kitchen.pans[position_of(:mug, kitchen.pans)].soup == Tally.from([(:saffron, 10)])
   kitchen.dab(:saffron, in_the_skillet)
   expect kitchen.room.paper == Tally.from([(:saffron, 1)])
@@ -584,7 +545,7 @@ test "a pan that's been taken down catches no pour, dab or punch" {
 }
 
 test "a pan that's been taken down is out of the way of other pans, and of the fire" {
-  var kitchen = beet_and_all_four()
+  var kitchen = fully_hung(leaking_at([]))
   kitchen.move_pan(1, Point(450.0, 620.0))
   kitchen.move_fire(Point(640.0, 660.0))
   expect (kitchen.pans[1].vessel.at.y, kitchen.fire.at.y) == (500.0, 420.0)
@@ -595,16 +556,16 @@ test "a pan that's been taken down is out of the way of other pans, and of the f
 }
 
 test "pans come back in order, sound and empty, whichever went first" {
-  var kitchen = beet_and_all_four()
+  var kitchen = fully_hung(leaking_at([]))
   kitchen.punch(skillet_floor)
   kitchen.dab(:rivet, skillet_floor)
   kitchen.pour(:tomato, in_the_skillet)
-  kitchen.run(1)
+  run(edit kitchen, 1)
   expect (kitchen.pans[2].open_holes(), kitchen.pans[2].drops()) == (1, 2)
   for model in each([Model.mug, :skillet], [Model.skillet, :mug]) { kitchen.take_down(model) }
   expect kitchen.hang_pan()
   expect kitchen.models() == [:saucepan, :milk_pan, :skillet, :basin]
-  kitchen.run(3)
+  run(edit kitchen, 3)
   expect kitchen.pans[2].drops() == 0 and kitchen.pans[2].spots.all(spot => spot.bore == 0)
   expect kitchen.hang_pan() and not kitchen.hang_pan()
   expect kitchen.models() == Model.all
@@ -619,7 +580,7 @@ test "all that's in a pan or on it falls when it's taken down, and none goes to 
   kitchen.take_down(:milk_pan)
   expect kitchen.ledger()
     == Ledger { in_pans: 0, falling: 235, on_paper: 0, as_steam: 0, poured: 235 }
-  kitchen.run(3)
+  run(edit kitchen, 3)
   expect kitchen.room.paper == kitchen.poured
 }
 
@@ -630,7 +591,7 @@ test "a pan below catches what's spilled from one that's taken down, still hot" 
   kitchen.take_down(:milk_pan)
 
   // Half goes over each side. It takes a second to fall, and then has a second to cool.
-  kitchen.run(2)
+  run(edit kitchen, 2)
   expect kitchen.pans[1].soup.of(:saffron) == 100 and kitchen.pans[1].heat > 60.0
 }
 
@@ -638,11 +599,10 @@ test "a pan that's hung again at once doesn't get its old soup back" {
   var kitchen = with_soups([(Tally(), 20.0), (Tally.from([(:saffron, 300)]), 30.0)])
   kitchen.take_down(:milk_pan)
   expect kitchen.hang_pan()
-  kitchen.run(3)
+  run(edit kitchen, 3)
   expect (kitchen.pans[1].drops(), kitchen.ledger().on_paper) == (0, 300)
 }
 
-type Spare = Int where 1 <= it < 5
 type Shelving = hang | take_down(Spare) | spoil(Spare, Stuff) | wait
 
 test "however pans come and go, those that should hang do, and the rest are left alone" (
@@ -658,12 +618,13 @@ test "however pans come and go, those that should hang do, and the rest are left
         if spare is some(number) { should_hang[number] = true }
         expect kitchen.pans.filter(pan => some(Int(pan.vessel.model)) != spare) == before
       }
-      :take_down(number) => if should_hang[number] {
-        kitchen.take_down(Model.all[number])
-        should_hang[number] = false
-        expect kitchen.pans == before.filter(pan => Int(pan.vessel.model) != number)
+      :take_down(model) => if should_hang[Int(model)] {
+        kitchen.take_down(model)
+        should_hang[Int(model)] = false
+        expect kitchen.pans == before.filter(pan => pan.vessel.model != model)
       }
-      :spoil(number, stuff) => if before.get(number) is some(pan) {
+      :spoil(model, stuff) => if should_hang[Int(model)] {
+        pan = before[position_of(model, before)]
         kitchen.punch(pan.spots[8].face())
         for at in [pan.spots[8].face(), pan.vessel.at] { kitchen.pour(stuff, at) }
       }
@@ -687,7 +648,7 @@ test "four brimming pans, holed and patched all over, can be taken down at once"
 
   for model in Model.all[1..] { kitchen.take_down(model) }
   expect kitchen.ledger().falling == kitchen.ledger().poured - 1800
-  kitchen.run(5)
+  run(edit kitchen, 5)
   expect (kitchen.ledger().falling, kitchen.room.paper.of(:beet)) == (0, 980)
   expect kitchen.room.paper.of(:dough) == kitchen.poured.of(:dough)
 }

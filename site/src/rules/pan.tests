@@ -1,5 +1,6 @@
+import ./helpers { distant_fire }
+
 const good_fire = Fire { at: Point { x: 450.0, y: 400.0 } }
-const distant_fire = Fire { at: Point { x: 50.0, y: 850.0 } }
 
 fn saucepan(recipe: [(Stuff, Size)]) -> Pan {
   Pan(Vessel { model: :saucepan, at: Point(450.0, 140.0) }, Tally.from(recipe))

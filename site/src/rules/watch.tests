@@ -1,21 +1,12 @@
-import ./job { Job }
+import ./helpers {
+  dripping_beet_pan, floor_hole, leaking_at, run, under_the_hole, wall_hole, watch_over,
+}
 import ./point { Point }
 
-// The saucepan's fifteenth spot is in its floor, at (420, 310).
-const hole = 14
-const under_the_hole = Point { x: 420.0, y: 318.0 }
-
 fn beet_pan_with(stuff: Stuff) -> Kitchen {
-  var kitchen = Kitchen(Job { recipe: [(:beet, 1400)], holes: [hole] })
-  for _ in 0..2 * 60 { kitchen.advance() }
+  var kitchen = dripping_beet_pan()
   for _ in 0..4 { kitchen.dab(stuff, under_the_hole) }
   kitchen
-}
-
-fn watch_over(edit kitchen: Kitchen) -> Watch {
-  var watch = Watch(kitchen.pans[0])
-  while not watch.is_over() { watch.advance(edit kitchen) }
-  watch
 }
 
 test "he counts down from ten, and then the kitchen stops" {
@@ -38,17 +29,16 @@ test "a hole has held only if it was fully sealed from first to last" {
     (Stuff.rivet, 0, false, false),
   )
   var kitchen = beet_pan_with(stuff)
-  for _ in 0..seconds * 60 { kitchen.advance() }
+  run(edit kitchen, seconds)
   expect (kitchen.pans[0].open_holes() == 0) == at_first
   watch = watch_over(edit kitchen)
   expect (kitchen.pans[0].open_holes() == 0) == at_last
-  expect watch.sealed[hole] == (at_first and at_last)
+  expect watch.sealed[floor_hole] == (at_first and at_last)
 }
 
 test "a hole hasn't held if a fresh patch lodges in the very tick that the old one fails" {
-  in_the_wall = 5
-  var kitchen = Kitchen(Job { recipe: [(:beet, 1400)], holes: [in_the_wall] })
-  for _ in 0..2 * 60 { kitchen.advance() }
+  var kitchen = leaking_at([wall_hole])
+  run(edit kitchen, 2)
   kitchen.dab(:cheese, Point(282.0, 260.0))
   var ahead = copy kitchen
   while ahead.pans[0].open_holes() == 0 { ahead.advance() }
@@ -57,12 +47,12 @@ test "a hole hasn't held if a fresh patch lodges in the very tick that the old o
   // This sinks down the wall, and is passing the hole as the cheese gives way.
   kitchen.pour(:pitch, Point(295.0, 246.0))
   var watch = Watch(kitchen.pans[0])
-  expect watch.sealed[in_the_wall]
+  expect watch.sealed[wall_hole]
   for _ in 0..10 {
     watch.advance(edit kitchen)
     expect kitchen.pans[0].open_holes() == 0
   }
 
-  expect kitchen.pans[0].spots[in_the_wall].patch?.material == some(:pitch)
-  expect not watch.sealed[in_the_wall]
+  expect kitchen.pans[0].spots[wall_hole].patch?.material == some(:pitch)
+  expect not watch.sealed[wall_hole]
 }
