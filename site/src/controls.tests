@@ -1,5 +1,5 @@
 import test_tabs { BrowserTab, TestColor, becomes_true, css, wait }
-import ./helpers { bare_paper, color_on, open_workshop, tap_with }
+import ./helpers { bare_paper, color_on, open_workshop, tap_with, width_of }
 
 with test_tabs
 
@@ -26,7 +26,7 @@ test "the painting that's kept is of this sheet, and is named for what's on it" 
   tab.click("Download")
   wait(1s)
   expect tab.downloads().map(file => file.name) == ["Study in blue cabbage.png"]
-  expect tab.downloads()[0].body.be32(16) == 2000
+  expect width_of(tab.downloads()[0]) == 2000
 }
 
 test "the soup waits while the painting is looked at" {

@@ -1,6 +1,7 @@
 import test_tabs { css, role, wait }
 import ./helpers {
-  finish_job, hand_back, open_workshop, reload, saucepan_on_the_fire, wait_for_receipt, width_of,
+  finish_job, hand_back, open_on_saucepan, open_workshop, reload, saucepan_on_the_fire,
+  wait_for_receipt, width_of,
 }
 
 with test_tabs
@@ -18,8 +19,7 @@ test "a receipt is entered as it appears, and its painting then counts as kept" 
 
 test "an abandoned job enters nothing, and nor does one that's reloaded while he watches" {
   set_time_limit(3m)
-  tab = open_workshop()
-  for button in ["Next saucepan", "Bring it in"] { tab.click(button) }
+  tab = open_on_saucepan(2)
   expect saucepan_on_the_fire(tab) == 2
   hand_back(tab)
   wait(9s)
@@ -59,8 +59,7 @@ test "with the storage full, the receipt says so, and asks before its painting i
 
 test "the page opens after the newest entry that can be read" {
   set_time_limit(3m)
-  tab = open_workshop()
-  for button in ["Next saucepan", "Bring it in"] { tab.click(button) }
+  tab = open_on_saucepan(2)
   _ = finish_job(tab)
   for index, damage in ["", "soup", "0000000002\{}", "9999999999", "-000000001"] {
     tab.store_file("daybook/000000000{index + 2}-damaged", damage.bytes)

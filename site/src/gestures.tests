@@ -1,8 +1,7 @@
 import random
 import test_tabs { BrowserTab, css, wait }
 import ./helpers {
-  bare_paper, color_on, hold_with, open_workshop, point_at, scale_of, solder_first_saucepan,
-  tap_with,
+  bare_paper, color_on, hold_with, open_workshop, point_at, scale_of, solder_every_hole, tap_with,
 }
 import ./rules/room { stain_margin }
 
@@ -126,7 +125,7 @@ fn drops_on_paper(tab: BrowserTab) -> Text { tab.texts(css(".ledger dd"))[1] }
 test "a pan that's eased along during a pause doesn't slop" {
   set_time_limit(2m)
   tab = open_workshop()
-  solder_first_saucepan(tab)
+  solder_every_hole(tab)
   wait(4s)
   for button in ["Pause", "Tongs"] { tab.click(button) }
   before = drops_on_paper(tab)
@@ -145,7 +144,7 @@ test "a pan that's eased along during a pause doesn't slop" {
 test "no move during a pause, by pointer or by keys, spills a brimming pan, but one after it does" {
   set_time_limit(3m)
   tab = open_workshop()
-  solder_first_saucepan(tab)
+  solder_every_hole(tab)
   hold_with(tab, "Water", 450.0, 200.0, 9s)
   wait(3s)
   before = drops_on_paper(tab)

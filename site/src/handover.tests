@@ -1,6 +1,6 @@
 import test_tabs { BrowserTab, css, role, wait }
 import ./helpers {
-  color_on, hand_back, open_workshop, point_at, solder_first_saucepan, tap_with, wait_for_receipt,
+  color_on, hand_back, open_workshop, point_at, solder_every_hole, tap_with, wait_for_receipt,
   width_of,
 }
 
@@ -46,7 +46,7 @@ test "the caught soup is tipped back, unless that's unticked" {
 test "he ends a lunch and a pause, counts down ten seconds, and pays for a mended saucepan" {
   set_time_limit(3m)
   tab = open_workshop()
-  solder_first_saucepan(tab)
+  solder_every_hole(tab)
   tab.click("Ring for lunch")
   wait(2s)
   tab.click("Pause")
@@ -82,7 +82,7 @@ test "the receipt marks a hole of the tinker's own, and says why an appalled man
   tab = open_workshop()
 
   // The pitch has to sink while there's no leak for it to lodge in.
-  solder_first_saucepan(tab)
+  solder_every_hole(tab)
   tap_with(tab, "Pitch", 500.0, 280.0)
   wait(1s)
   tap_with(tab, "Punch", 320.0, 310.0)
@@ -157,7 +157,7 @@ test "a finger that's still pouring when it's handed back pours no more" {
 test "the receipt has the painting as it stood, and closing it brings fresh paper" {
   set_time_limit(4m)
   tab = open_workshop()
-  solder_first_saucepan(tab)
+  solder_every_hole(tab)
   wait(3s)
 
   // A rivet doesn't run as paint does, so the sheet will look the same in ten seconds.

@@ -1,11 +1,15 @@
 import test_tabs { BrowserTab, TestColor, TestFile, becomes_true, css, open_blank_tab, wait }
 
 // Few frames make for quick tests, and the kitchen keeps the same time at any rate.
-pub fn open_workshop(browser: Str = "tab") -> BrowserTab {
-  tab = open_blank_tab(browser: browser)
+fn visit_workshop(tab: BrowserTab) {
   tab.set_frame_rate(5)
   tab.visit("/")
   wait(600ms)
+}
+
+pub fn open_workshop(browser: Str = "tab") -> BrowserTab {
+  tab = open_blank_tab(browser: browser)
+  visit_workshop(tab)
   tab
 }
 
@@ -13,15 +17,14 @@ pub fn open_on_touch_screen(width: Int, height: Int) -> BrowserTab {
   tab = open_blank_tab()
   tab.add_touch_screen()
   tab.resize(width, height)
-  tab.set_frame_rate(5)
-  tab.visit("/")
-  wait(600ms)
+  visit_workshop(tab)
   tab
 }
 
-pub fn open_on_fourth_saucepan() -> BrowserTab {
+// The saucepans count from 1.
+pub fn open_on_saucepan(number: Int) -> BrowserTab {
   tab = open_workshop()
-  for _ in 0..3 {
+  for _ in 1..number {
     for button in ["Next saucepan", "Bring it in"] { tab.click(button) }
   }
 
@@ -58,19 +61,22 @@ pub fn hold_with(tab: BrowserTab, item: Str, x: F64, y: F64, time: Duration) {
   tab.pointer_up()
 }
 
-pub fn solder_first_saucepan(tab: BrowserTab) {
-  for hole in 1..=4 {
-    for item in ["Rag", "Blowlamp", "Solder"] {
-      tab.click(item)
-      tab.click(css(".hole:nth-of-type({hole})"))
-    }
+// Presses a hole's entry in the notebook, counting from 1.
+pub fn use_on_hole(tab: BrowserTab, item: Str, hole: Int) {
+  tab.click(item)
+  tab.click(css(".hole:nth-of-type({hole})"))
+}
+
+pub fn solder_every_hole(tab: BrowserTab) {
+  for hole in 1..=tab.count(css(".hole")) {
+    for item in ["Rag", "Blowlamp", "Solder"] { use_on_hole(tab, item, hole) }
   }
 }
 
 // With no leak to go under, the pans hang just where they would below a sound saucepan.
 pub fn open_with_pans(count: Int) -> BrowserTab {
   tab = open_workshop()
-  solder_first_saucepan(tab)
+  solder_every_hole(tab)
   wait(3s)
   for _ in 0..count { tab.click("Hang a pan") }
   tab

@@ -1,7 +1,7 @@
 import codec
 import test_tabs { BrowserTab, becomes_true, css, role, wait }
 import ./helpers {
-  finish_job, hand_back, open_workshop, reload, saucepan_on_the_fire, solder_first_saucepan,
+  finish_job, hand_back, open_workshop, reload, saucepan_on_the_fire, solder_every_hole,
   wait_for_receipt, width_of,
 }
 
@@ -18,15 +18,6 @@ fn comes_to_show(tab: BrowserTab, expected: List<Text>) -> Bool {
 }
 
 fn open_entry(tab: BrowserTab, place: Int) { tab.click(css("li:nth-child({place}) .entry")) }
-
-fn solder_every_hole(tab: BrowserTab) {
-  for hole in 1..=tab.count(css(".hole")) {
-    for target in ["Rag", "Blowlamp", "Blowlamp", "Solder"] {
-      tab.click(target)
-      tab.click(css(".hole:nth-of-type({hole})"))
-    }
-  }
-}
 
 test "an empty daybook says how to fill it, and the kitchen waits while it's open" {
   set_time_limit(2m)
@@ -45,7 +36,7 @@ test "an empty daybook says how to fill it, and the kitchen waits while it's ope
 test "two entries survive a reload, each with its own receipt and painting, until one is torn out" {
   set_time_limit(6m)
   tab = open_workshop()
-  solder_first_saucepan(tab)
+  solder_every_hole(tab)
   older = finish_job(tab)
   solder_every_hole(tab)
   newer = finish_job(tab)
@@ -84,7 +75,7 @@ test "two entries survive a reload, each with its own receipt and painting, unti
 test "an entry is just as it was, after one that couldn't be saved and beside a damaged one" {
   set_time_limit(4m)
   tab = open_workshop()
-  solder_first_saucepan(tab)
+  solder_every_hole(tab)
   hand_back(tab)
   receipt = wait_for_receipt(tab)
   for button in ["Download the painting", "Close"] { tab.click(button) }
@@ -107,7 +98,7 @@ test "an entry is just as it was, after one that couldn't be saved and beside a 
 test "an entry that's cut short, even by a byte, counts as damaged" {
   set_time_limit(6m)
   tab = open_workshop()
-  solder_first_saucepan(tab)
+  solder_every_hole(tab)
   hand_back(tab)
   _ = wait_for_receipt(tab)
   for button in ["Download the painting", "Close"] { tab.click(button) }

@@ -1,7 +1,7 @@
 import test_tabs { BrowserTab, becomes_true, css, wait }
 import ./helpers {
-  color_on, hand_back, hold_with, open_on_fourth_saucepan, open_with_pans, open_workshop, point_at,
-  solder_first_saucepan, tap_with,
+  color_on, hand_back, hold_with, open_on_saucepan, open_with_pans, open_workshop, point_at,
+  solder_every_hole, tap_with,
 }
 
 with test_tabs
@@ -33,7 +33,7 @@ test "rag, blowlamp and solder mend the saucepan with the soup in" {
   set_time_limit(2m)
   tab = open_workshop()
   expect tab.texts(css(".pan h3")) == ["Saucepan: 4 leaks"]
-  solder_first_saucepan(tab)
+  solder_every_hole(tab)
   wait(4s)
   expect tab.texts(css(".pan h3")) == ["Saucepan: mended, with the soup in"]
   expect tab.texts(css(".caption")) == ["Mended, with the soup in. The tinker is overjoyed."]
@@ -120,7 +120,7 @@ fn places(tab: BrowserTab) -> List<Text> {
 
 test "holes that would share a name are numbered, and the others aren't" {
   set_time_limit(2m)
-  expect places(open_on_fourth_saucepan()) == [
+  expect places(open_on_saucepan(4)) == [
     "Left wall 1", "Left wall 2", "Left floor", "Mid floor", "Right floor 1", "Right floor 2",
     "Right wall",
   ]

@@ -1,7 +1,6 @@
 import test_tabs { BrowserTab, css, wait }
 import ./helpers {
-  color_on, hold_with, open_on_fourth_saucepan, open_with_pans, open_workshop, scale_of,
-  solder_first_saucepan, tap_with,
+  color_on, hold_with, open_on_saucepan, open_with_pans, open_workshop, scale_of, tap_with,
 }
 
 with test_tabs
@@ -54,10 +53,7 @@ test "he goes on to each pan that has soup in it, and the notebook keeps what he
 
 test "each verdict is said of its own pan, and written under it, with an empty pan between" {
   set_time_limit(2m)
-  tab = open_workshop()
-  solder_first_saucepan(tab)
-  wait(3s)
-  for _ in 0..2 { tab.click("Hang a pan") }
+  tab = open_with_pans(2)
   tap_with(tab, "Tomato", 450.0, 660.0)
   tab.click("Ring for lunch")
   wait(8s)
@@ -81,7 +77,7 @@ test "the bell ends a pause, and ringing twice doesn't send the spoon back" {
 
 test "he finds the fourth soup's own barley, and credits no repairs" {
   set_time_limit(2m)
-  tab = open_on_fourth_saucepan()
+  tab = open_on_saucepan(4)
   tab.click("Ring for lunch")
   wait(2s)
   expect tab.texts(css(".speech > *")) == [
