@@ -29,6 +29,19 @@ test "the painting that's kept is of this sheet, and is named for what's on it" 
   expect width_of(tab.downloads()[0]) == 2000
 }
 
+test "a blank sheet can be kept, and its name says that nothing escaped" {
+  set_time_limit(2m)
+  tab = open_workshop()
+  for button in ["Pause", "Fresh paper", "Change the paper", "Keep the painting"] {
+    tab.click(button)
+  }
+
+  expect tab.name_of(css("#print")) == "Nothing escaped. Soup on paper, 0 drops."
+  tab.click("Download")
+  expect becomes_true(1m, () => tab.downloads().size == 1)
+  expect tab.downloads()[0].name == "Nothing escaped.png"
+}
+
 test "the soup waits while the painting is looked at" {
   set_time_limit(2m)
   tab = open_workshop()

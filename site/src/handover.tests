@@ -1,7 +1,7 @@
 import test_tabs { BrowserTab, css, role, wait }
 import ./helpers {
-  color_on, hand_back, open_workshop, point_at, solder_every_hole, tap_with, wait_for_receipt,
-  width_of,
+  color_on, hand_back, open_on_saucepan, open_workshop, point_at, reload, solder_every_hole,
+  tap_with, wait_for_receipt, width_of,
 }
 
 with test_tabs
@@ -69,12 +69,25 @@ test "he ends a lunch and a pause, counts down ten seconds, and pays for a mende
     == ["“Leek. Much beet and saffron. Some spinach and water.”", "It is, on the whole, soup."]
   expect rows(tab, ".bill")
     == ["To mending 4 holes: 24d", "Less 2 twentieths of the soup: −2d", "Tip: 3d", "Total: 25d"]
+  expect tab.texts(css(".stamp")) == ["Paid, with thanks"]
 
   ledger = tab.texts(css(".ledger"))
   wait(3s)
   expect tab.texts(css(".ledger")) == ledger
   tab.click("Close")
   expect tab.texts(css(".pan h3")) == ["Saucepan: 5 leaks"] and tab.is_enabled("Hand it back")
+}
+
+test "the fifth saucepan is the first again, with its own number, and earns nothing untouched" {
+  set_time_limit(3m)
+  tab = open_on_saucepan(5)
+  expect tab.texts(css(".ledger h2, .pan h3")) == ["All 1,460 drops", "Saucepan: 4 leaks"]
+  hand_back(tab)
+  _ = wait_for_receipt(tab)
+  expect tab.texts(css(".job, .stamp")) == ["Saucepan No. 5, of leek and beet", "Nothing to pay"]
+  tab.click("Close")
+  reload(tab)
+  expect tab.texts(css(".ledger h2")) == ["All 1,480 drops"]
 }
 
 test "the receipt marks a hole of the tinker's own, and says why an appalled man pays nothing" {

@@ -1,7 +1,7 @@
 import test_tabs { BrowserTab, becomes_true, css, wait }
 import ./helpers {
   color_on, hand_back, hold_with, open_on_saucepan, open_with_pans, open_workshop, point_at,
-  solder_every_hole, tap_with,
+  solder_every_hole, tap_with, use_on_hole,
 }
 
 with test_tabs
@@ -58,6 +58,35 @@ test "a pan that's hung underneath collects a soup of its own, and can be holed 
   expect tab.texts(css(".pan h3"))[1] == "Milk pan: 1 leak"
   for _ in 0..3 { tab.click("Hang a pan") }
   expect tab.count(css(".pan")) == 5 and tab.is_disabled("Hang a pan")
+}
+
+fn second_hole(tab: BrowserTab) -> Text { tab.texts(css(".hole span"))[1] }
+
+test "a hole's entry says that the rag holds it, and how fast it runs as it's punched wider" {
+  set_time_limit(2m)
+  tab = open_workshop()
+  tab.click("Pause")
+  expect second_hole(tab) == "Mid floor: dripping"
+  use_on_hole(tab, "Rag", 2)
+  expect second_hole(tab) == "Mid floor: held by the rag"
+  for state in ["dribbling", "gushing", "gushing"] {
+    use_on_hole(tab, "Punch", 2)
+    expect second_hole(tab) == "Mid floor: {state}"
+  }
+
+  wait(400ms)
+  expect tab.texts(css(".caption")) == ["The tinker makes matters worse."]
+}
+
+test "a hole in an empty pan is only open, and a patch on it comes too late" {
+  set_time_limit(2m)
+  tab = open_with_pans(1)
+  tab.click("Pause")
+  tap_with(tab, "Punch", 440.0, 580.0)
+  expect tab.texts(css(".pan h3"))[1] == "Milk pan: 1 leak"
+  expect tab.texts(css(".hole span"))[4..] == ["Mid floor: open"]
+  tap_with(tab, "Pitch", 440.0, 589.0)
+  expect tab.texts(css(".pan h3"))[1] == "Milk pan: mended, too late"
 }
 
 test "each hole's weight is the depth of the soup above it" {

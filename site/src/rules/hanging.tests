@@ -1,4 +1,4 @@
-import ./helpers { Spare, floor_hole, leaking_at, run, wall_hole }
+import ./helpers { Spare, floor_hole, fully_hung, leaking_at, run, wall_hole }
 import ./job { Job, jobs }
 import ./kitchen { Kitchen }
 import ./stuff
@@ -35,6 +35,22 @@ test "four pans catch all four leaks of the first saucepan" {
   run(edit kitchen, each(0, 12, 20, 45))
   for _ in 0..4 { expect kitchen.hang_pan() }
   expect missed_in(edit kitchen, 10) == 0
+}
+
+fn rims_of_spares(kitchen: Kitchen) -> List<Point> { kitchen.pans[1..].map(pan => pan.vessel.at) }
+
+test "with a leak in each wall, a pan hangs beside each, and a third goes under the last" {
+  var kitchen = leaking_at([wall_hole, 26])
+  expect kitchen.pans[0].spots[26].at == Point(610.0, 260.0)
+  for _ in 0..3 { expect kitchen.hang_pan() }
+  expect rims_of_spares(kitchen) == [Point(241.0, 370.0), Point(659.0, 370.0), Point(659.0, 500.0)]
+}
+
+test "when the page opens, the first saucepan's floor gets two pans, and then its walls do" {
+  var kitchen = Kitchen(jobs[0])
+  run(edit kitchen, 12)
+  expect rims_of_spares(fully_hung(kitchen))
+    == [Point(420.0, 500.0), Point(580.0, 640.0), Point(241.0, 640.0), Point(401.0, 790.0)]
 }
 
 type Shift = Int where -100 <= it <= 100

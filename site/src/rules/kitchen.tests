@@ -20,6 +20,21 @@ test "a sound pan loses nothing but steam" {
   expect kitchen.ledger().on_paper == 0 and kitchen.ledger().as_steam > 0
 }
 
+// In a pan, on the paper, gone as steam, and on the way down.
+fn ledger_after_a_minute(job: Size) -> [Int; 4] {
+  var kitchen = Kitchen(jobs[job])
+  run(edit kitchen, 60)
+  ledger = kitchen.ledger()
+  [ledger.in_pans, ledger.on_paper, ledger.as_steam, ledger.falling]
+}
+
+test ledger_after_a_minute {
+  0 => [831, 545, 75, 9]
+  1 => [688, 708, 70, 14]
+  2 => [595, 805, 90, 14]
+  3 => [525, 952, 76, 17]
+}
+
 test "each drop that's counted on the paper is reported as a stain of the same stuff" {
   var kitchen = Kitchen(jobs[0])
   run(edit kitchen, 30)
@@ -482,6 +497,14 @@ test "an overflow after tipping takes a fair share of each stuff, whenever it's 
   soup = Tally.from([(:beet, 900), (:saffron, 600)])
   kitchen = tipped_after(each(0, 20, 40, 60), [soup, tomato(300), tomato(in_skillet)])
   expect kitchen.pans[0].soup == kept and kitchen.ledger().falling == in_skillet
+}
+
+test "a fair share can spill the only drop of a stuff" {
+  soup = Tally.from([(:beet, 1799), (:rivet, 1)])
+  var kitchen = with_soups([(soup, 20.0), (tomato(320), 20.0)])
+  kitchen.tip_back()
+  expect kitchen.pans[0].soup == Tally.from([(:beet, 1528), (:tomato, 272)])
+  expect kitchen.ledger().falling == 320
 }
 
 test "four full pans of tomato leave him some of everything that he brought" {
