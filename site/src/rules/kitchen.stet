@@ -377,8 +377,6 @@ pub fn Kitchen.has_caught_soup(self) -> Bool { @pans[1..].any(pan => pan.soup.to
 
 // Empties every other pan's soup into the saucepan. What doesn't fit spills in fair shares.
 pub fn Kitchen.tip_back(edit self) {
-  require @pans.size > 0
-
   // Tipping neither makes nor loses a drop of any stuff. Each is in the saucepan, or over its rim.
   spec rim = old @pans[0].vessel.at.y
   claim every stuff: Stuff {

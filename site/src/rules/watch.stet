@@ -26,7 +26,7 @@ pub fn Watch.seconds_left(self) -> Int { (ticks_watched - @ticks).ceil_div(60) }
 
 // Lets a tick pass in the kitchen, under his eye. Once he has seen enough, the kitchen stops.
 pub fn Watch.advance(edit self, edit kitchen: Kitchen) {
-  require kitchen.pans.size > 0 and @sealed.size == kitchen.pans[0].spots.size
+  require @sealed.size == kitchen.pans[0].spots.size
   claim if old @ticks == 600 {
     identical(self, old self) and identical(kitchen, old kitchen)
   } else {
