@@ -14,6 +14,8 @@ import ./vessel { Model, Vessel }
 
 part kitchen/tick
 part kitchen/pouring
+part kitchen/tools
+part kitchen/moving
 part specs/kitchen
 
 // The first pan is the customer's. `poured` is the soup that came in it, and all that's been added.
@@ -92,72 +94,6 @@ pub fn Kitchen.ledger(self) -> Ledger {
 
 // What has happened since this was last asked.
 pub fn Kitchen.take_reports(edit self) -> List<Report> { @room.take_reports() }
-
-pub fn Kitchen.punch(edit self, at: Point) {
-  // It knocks out no patch but the one that it hits.
-  spec hit = aim.struck(old @pans, at)
-  claim every index, pan in old @pans {
-    @pans[index].keeps_patches_of(pan, if hit?.pan == some(index) { hit?.spot } else { none })
-  }
-
-  place = aim.struck(@pans, at) else return
-  @pans[place.pan].punch(place.spot)
-  @room.report(:punched, @pans[place.pan].spots[place.spot].face())
-}
-
-pub fn Kitchen.wipe(edit self, at: Point) {
-  place = aim.touched(@pans, at) else return
-  @pans[place.pan].wipe(place.spot)
-}
-
-pub fn Kitchen.torch(edit self, at: Point, degrees: F64) {
-  place = aim.touched(@pans, at) else return
-  @pans[place.pan].torch(place.spot, degrees)
-}
-
-pub fn Kitchen.fan(edit self, amount: F64) { @fire.fan(amount) }
-
-pub fn Kitchen.move_fire(edit self, to: Point) {
-  at = to.on_sheet(90.0)
-  if not @pans.any(pan => hanging.crowds_fire(pan.vessel, at)) { @fire.at = at }
-}
-
-// A falling drop that the pan runs into is smeared on the paper.
-pub fn Kitchen.move_pan(edit self, index: Size, to: Point, is_paused: Bool = false) {
-  // Whatever is still falling or sinking inside the pan goes with it.
-  claim every stuff: Stuff {
-    count_enclosed(@room.falling, @pans[index].vessel, stuff)
-      >= count_inside(old @room.falling, old @pans[index].vessel, stuff)
-  }
-
-  claim if is_paused {
-    every place, pan in old @pans { @pans[place].rocks_like(pan) }
-  }
-
-  before = @pans[index].vessel
-  moved = before.hung_at(to)
-  if not hanging.has_room(moved, @pans, @fire.at) { return }
-  @pans[index].move_to(moved.at, is_paused: is_paused)
-  drops = replace(edit @room.falling, [])
-  for done, drop in drops {
-    invariant every sort: Sort {
-      @poured.count(sort)
-        == count_all(@pans, @room, sort)
-          + count_drops(drops, sort)
-          - count_drops(drops[..done], sort)
-    }
-
-    invariant every stuff: Stuff {
-      count_enclosed(@room.falling, moved, stuff) >= count_inside(drops[..done], before, stuff)
-    }
-
-    if carried(drop.motion, before, moved) is some(motion) {
-      @room.let_fall(Drop { ..drop, motion })
-    } else {
-      @room.soak_up(drop.stuff, drop.motion.at)
-    }
-  }
-}
 
 pub fn Kitchen.is_hanging(self, model: Model) -> Bool {
   @pans.any(pan => pan.vessel.model == model)
