@@ -17,6 +17,7 @@ part kitchen/pouring
 part kitchen/tools
 part kitchen/moving
 part kitchen/tipping
+part kitchen/taking_down
 part specs/kitchen
 
 // The first pan is the customer's. `poured` is the soup that came in it, and all that's been added.
@@ -131,27 +132,4 @@ pub fn Kitchen.hang_pan(edit self) -> Bool {
   @pans.insert(Int(model), Pan(vessel, Tally()))
   proof stay_clear(old @pans, Int(model), @pans[Int(model)], @pans)
   true
-}
-
-// Puts a pan back on the shelf. Whatever was in it or on it falls from where it hung.
-pub fn Kitchen.take_down(edit self, model: Model) {
-  require model != :saucepan and @is_hanging(model)
-  spec index = position_of(model, old @pans)
-
-  // Drops, tools and other pans only meet the pans in the list, and this one is no longer there.
-  claim not @is_hanging(model)
-
-  // The other pans hang where they did, with their soups, holes and patches.
-  claim identical(@pans[..], old @pans[..index] + old @pans[index + 1..])
-  claim identical(@fire, old @fire)
-
-  // Its soup leaves over the rim.
-  claim every stuff: Stuff {
-    pan = old @pans[index]
-    count_at_height(@room.falling, pan.vessel.at.y, stuff)
-      >= count_at_height(old @room.falling, pan.vessel.at.y, stuff) + pan.soup.of(stuff)
-  }
-
-  var pan = @pans.remove(position_of(model, @pans))
-  pan.empty_out(edit @room)
 }
