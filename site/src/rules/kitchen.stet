@@ -1,11 +1,12 @@
-// The whole workshop, and the account of every drop that has been brought into it.
+// The whole workshop, and the account of every drop that has been brought into it. What can be
+// done in it is in kitchen/, and the claims here bind every one of those parts.
 import ./aim
 import ./fire { Fire }
 import ./flight { Fate, carried, fate_of }
-import ./hanging
 import ./job { Job }
 import ./noise { jitter, scatter }
 import ./pan { Pan, landing_takes_nothing, position_of }
+import ./placement
 import ./point { Point }
 import ./room { Drop, Motion, Report, Room, count_at_height, count_drops }
 import ./stuff { Sort, Stuff }
@@ -16,8 +17,9 @@ part kitchen/tick
 part kitchen/pouring
 part kitchen/tools
 part kitchen/moving
-part kitchen/tipping
+part kitchen/hanging
 part kitchen/taking_down
+part kitchen/tipping
 part specs/kitchen
 
 // The first pan is the customer's. `poured` is the soup that came in it, and all that's been added.
@@ -96,40 +98,3 @@ pub fn Kitchen.ledger(self) -> Ledger {
 
 // What has happened since this was last asked.
 pub fn Kitchen.take_reports(edit self) -> List<Report> { @room.take_reports() }
-
-pub fn Kitchen.is_hanging(self, model: Model) -> Bool {
-  @pans.any(pan => pan.vessel.model == model)
-}
-
-// The first pan that isn't hanging.
-pub fn Kitchen.spare_pan(self) -> Model? {
-  claim if result is some(spare) { not @is_hanging(spare) }
-  claim every model: Model {
-    @is_hanging(model) or (result is some(spare) and Int(spare) <= Int(model))
-  }
-
-  Model.all.first_where(model => not @is_hanging(model))
-}
-
-// Returns false if there's no pan to spare, or no room for it.
-pub fn Kitchen.hang_pan(edit self) -> Bool {
-  // The spare pan comes sound and empty, and nothing else changes.
-  claim if not result { identical(self, old self) }
-  claim if result {
-    (old self).spare_pan() is some(spare)
-      and @pans[Int(spare)].vessel.model == spare
-      and @pans[Int(spare)].is_as_new()
-      and identical(@pans[..Int(spare)] + @pans[Int(spare) + 1..], old @pans[..])
-  }
-
-  claim identical(@room, old @room) and identical(@fire, old @fire)
-
-  model = @spare_pan() else return false
-  vessel = hanging.place_for(model, @pans, @fire.at) else return false
-
-  // Every earlier model is hanging, so this is its place in the order.
-  proof goes_at_its_number(model, @pans, Int(model))
-  @pans.insert(Int(model), Pan(vessel, Tally()))
-  proof stay_clear(old @pans, Int(model), @pans[Int(model)], @pans)
-  true
-}

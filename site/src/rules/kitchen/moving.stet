@@ -3,7 +3,7 @@ part of kitchen
 
 pub fn Kitchen.move_fire(edit self, to: Point) {
   at = to.on_sheet(90.0)
-  if not @pans.any(pan => hanging.crowds_fire(pan.vessel, at)) { @fire.at = at }
+  if not @pans.any(pan => placement.crowds_fire(pan.vessel, at)) { @fire.at = at }
 }
 
 // A falling drop that the pan runs into is smeared on the paper.
@@ -20,7 +20,7 @@ pub fn Kitchen.move_pan(edit self, index: Size, to: Point, is_paused: Bool = fal
 
   before = @pans[index].vessel
   moved = before.hung_at(to)
-  if not hanging.has_room(moved, @pans, @fire.at) { return }
+  if not placement.has_room(moved, @pans, @fire.at) { return }
   @pans[index].move_to(moved.at, is_paused: is_paused)
   drops = replace(edit @room.falling, [])
   for done, drop in drops {

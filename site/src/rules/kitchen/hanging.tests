@@ -1,7 +1,31 @@
-import ./helpers { Spare, floor_hole, fully_hung, leaking_at, run, wall_hole }
-import ./job { Job, jobs }
-import ./kitchen { Kitchen }
-import ./stuff
+import ../helpers { Spare, empty_kitchen, floor_hole, fully_hung, leaking_at, run, wall_hole }
+import ../job { jobs }
+
+test "there are four pans to spare, and room for them all" {
+  var kitchen = fully_hung(Kitchen(jobs[each(0..jobs.size)]))
+  expect not kitchen.hang_pan()
+}
+
+test "a newly hung pan keeps a drop that it's hung around" {
+  var kitchen = empty_kitchen()
+  kitchen.pour(:tomato, fully_hung(empty_kitchen()).pans[1].vessel.at + Point(0.0, 40.0))
+  expect kitchen.hang_pan()
+  run(edit kitchen, 1)
+  expect kitchen.pans[1].soup == Tally.from([(:tomato, 1)])
+}
+
+test "a pan is hung under a leak, and a hole in that one feeds the next" {
+  var kitchen = leaking_at([22])
+  expect kitchen.hang_pan()
+  run(edit kitchen, 20)
+  milk_pan = kitchen.pans[1].vessel
+  for _ in 0..40 { kitchen.pour(:saffron, milk_pan.at) }
+  kitchen.punch(Point(milk_pan.at.x, milk_pan.floor()))
+  expect kitchen.hang_pan()
+  run(edit kitchen, 40)
+  expect kitchen.pans[2].soup.of(:beet) > 0 and kitchen.pans[2].soup.of(:saffron) > 0
+  expect kitchen.ledger().on_paper == 0
+}
 
 // How many drops reach the paper in this time, once those on their way down have had time to land.
 fn missed_in(edit kitchen: Kitchen, seconds: Int) -> Int {
@@ -99,12 +123,12 @@ test "a wall's leak takes one pan, and the next hangs as it would below a sound 
   expect kitchen.hang_pan()
   var sound = copy kitchen.pans
   sound[0].spots[hole].bore = 0
-  expect place_for(:skillet, kitchen.pans, kitchen.fire.at)
-    == place_for(:skillet, sound, kitchen.fire.at)
+  expect placement.place_for(:skillet, kitchen.pans, kitchen.fire.at)
+    == placement.place_for(:skillet, sound, kitchen.fire.at)
 }
 
 test "a wall's leaks get their pans in the notebook's order, and solids alone don't leak" {
-  (stuff, sides) = each((stuff.Stuff.beet, [-1.0, 1.0]), (stuff.Stuff.barley, [0.0, 0.0]))
+  (stuff, sides) = each((Stuff.beet, [-1.0, 1.0]), (Stuff.barley, [0.0, 0.0]))
   var kitchen = Kitchen(Job { recipe: [(stuff, 1400)], holes: [27, wall_hole] })
   for side in sides {
     expect kitchen.hang_pan()
