@@ -1,19 +1,32 @@
-// Where there's room to hang a pan.
-import ./fire { Fire, basket_half_width }
-import ./flight { fate_of }
+// Where there's room for a pan, and which of those places is the best one to hang it.
+import ./fire { basket_half_width }
+import ./leak { Jet }
 import ./pan { Pan }
 import ./point { Point }
-import ./room { Drop, Motion }
-import ./spot { Spot }
 import ./tally { Tally }
 import ./vessel { Model, Vessel }
 
-// About how far out from a wall its drips have got, by the time that they reach a pan.
-const usual_throw = 40.0
+// How near the top of the fire's basket may come to a pan. It needs more room above one, where the
+// basket itself hangs between them.
+const fire_gap_above_rim = 80.0
+const fire_gap_below_floor = 30.0
+
+// The places that are tried are on a grid. Its rows go from the top of the sheet to its foot, and
+// its columns go far enough each way to cross it.
+const rows = 90
+const row_height = 10.0
+const columns_each_way = 40
+const column_width = 20.0
+
+// A pan looks best this far below a leak. To be off to one side is worse than to be too high or too
+// low, since that misses the drips, and to be above the leak is a last resort.
+const best_drop = 70.0
+const cost_of_a_step_aside = 5.0
+const cost_of_being_above = 2000.0
 
 pub fn crowds_fire(vessel: Vessel, fire: Point) -> Bool {
   (vessel.at.x - fire.x).abs() < vessel.width() / 2.0 + basket_half_width
-    and vessel.at.y - 80.0 < fire.y < vessel.floor() + 30.0
+    and vessel.at.y - fire_gap_above_rim < fire.y < vessel.floor() + fire_gap_below_floor
 }
 
 // There's only one pan of each model, so a pan that's being moved isn't in its own way.
@@ -30,84 +43,26 @@ pub spec fn is_free_for(model: Model, vessel: Vessel, pans: [Pan], fire: Point) 
 pub fn place_for(model: Model, pans: [Pan], fire: Point) -> Vessel? {
   claim if result is some(vessel) { is_free_for(model, vessel, pans, fire) }
 
-  floor_leak = uncaught_floor_leak(pans)
-  if floor_leak is none and uncaught_wall_leak(pans, fire) is some(jet) {
-    return place_to_catch(jet, model, pans, fire)
+  match leak.first_uncaught(pans, fire) {
+    some(:in_floor(hole)) => place_under(hole, model, pans, fire)
+    some(:in_wall(jet)) => place_to_catch(jet, model, pans, fire)
+    none => {
+      last = pans[pans.size - 1].vessel
+      place_under(Point(last.at.x, last.floor()), model, pans, fire)
+    }
   }
+}
 
-  last = pans[pans.size - 1].vessel
-  aim = floor_leak else Point(last.at.x, last.floor())
+fn place_under(aim: Point, model: Model, pans: [Pan], fire: Point) -> Vessel? {
   free_places(aim, model, pans, fire).min_by(place => awkwardness(place.at - aim))
-}
-
-// They're on a grid that's in line with `aim`.
-fn free_places(aim: Point, model: Model, pans: [Pan], fire: Point) -> List<Vessel> {
-  claim every vessel in result { is_free_for(model, vessel, pans, fire) }
-
-  var places = List<Vessel>()
-  for down in 0..90 {
-    for across in -40..=40 {
-      place = Vessel { model, at: aim }.hung_at(Point(aim.x + F64(across) * 20.0, F64(down) * 10.0))
-      if has_room(place, pans, fire) { places.push(place) }
-    }
-  }
-
-  places
-}
-
-fn awkwardness(offset: Point) -> Int {
-  distance = 5.0 * offset.x.abs() + (offset.y - 70.0).abs()
-  (distance + if offset.y < 0.0 { 2000.0 } else { 0.0 }).to_int_clamped()
-}
-
-// A hole in the floor of a pan that has no other pan under it.
-fn uncaught_floor_leak(pans: [Pan]) -> Point? {
-  for pan in pans {
-    for spot in pan.spots {
-      is_caught = pans.any(other => other.vessel.spans(spot.at.x) and other.vessel.at.y > spot.at.y)
-      if spot.side == :floor and spot.opening() > 0 and not is_caught { return spot.at }
-    }
-  }
-
-  none
-}
-
-// A leak in a wall, which spurts further for more `weight` of soup above it.
-data Jet { spot: Spot, weight: F64 }
-
-fn uncaught_wall_leak(pans: [Pan], fire: Point) -> Jet? {
-  for pan in pans {
-    for spot in pan.spots {
-      jet = Jet { spot, weight: (spot.at.y - pan.surface()).ceil() }
-      is_leaking = spot.opening() > 0 and jet.weight > 0.0 and pan.soup.liquid() > 0
-      if spot.side != :floor and is_leaking and not jet.is_caught(pans, fire) { return jet }
-    }
-  }
-
-  none
-}
-
-// Whether its drips land in a pan, whatever the breeze.
-fn Jet.is_caught(self, pans: [Pan], fire: Point) -> Bool {
-  @spot.wildest_drips(@weight).all(drip => lands_in_a_pan(drip, pans, Fire { at: fire }))
-}
-
-fn lands_in_a_pan(take motion: Motion, pans: [Pan], fire: Fire) -> Bool {
-  loop {
-    match fate_of(Drop { stuff: :water, motion }, pans, fire) {
-      :falling(next) | :through_flame(next) => motion = next
-      :into_soup(_) | :onto_tin(_) => return true
-      :onto_paper(_) => return false
-    }
-  }
 }
 
 // A jet dwindles as the soup sinks, so the best place catches its last dribble too.
 fn place_to_catch(jet: Jet, model: Model, pans: [Pan], fire: Point) -> Vessel? {
   claim if result is some(vessel) { is_free_for(model, vessel, pans, fire) }
 
-  dribble = Jet { ..jet, weight: 1.0 }
-  aim = jet.spot.face() + jet.spot.side.outward * usual_throw
+  dribble = jet.last_dribble()
+  aim = jet.crest()
   places = free_places(aim, model, pans, fire).sorted_by(place => awkwardness(place.at - aim))
   var trial = pans + [Pan(try places.first(), Tally())]
   var catching: Vessel? = none
@@ -120,4 +75,26 @@ fn place_to_catch(jet: Jet, model: Model, pans: [Pan], fire: Point) -> Vessel? {
 
   if catching is not none { return catching }
   places.min_by(place => place.at.distance_to(aim).to_int_clamped())
+}
+
+// The grid's middle column is in line with `aim`.
+fn free_places(aim: Point, model: Model, pans: [Pan], fire: Point) -> List<Vessel> {
+  claim every vessel in result { is_free_for(model, vessel, pans, fire) }
+
+  var places = List<Vessel>()
+  for row in 0..rows {
+    for column in -columns_each_way..=columns_each_way {
+      rim = Point(aim.x + F64(column) * column_width, F64(row) * row_height)
+      place = Vessel { model, at: aim }.hung_at(rim)
+      if has_room(place, pans, fire) { places.push(place) }
+    }
+  }
+
+  places
+}
+
+// How poor a place is, given how far its rim is from the point that it's meant to be under.
+fn awkwardness(offset: Point) -> Int {
+  distance = cost_of_a_step_aside * offset.x.abs() + (offset.y - best_drop).abs()
+  (distance + if offset.y < 0.0 { cost_of_being_above } else { 0.0 }).to_int_clamped()
 }

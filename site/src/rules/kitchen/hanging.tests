@@ -47,6 +47,12 @@ test "a wall's hole that's above the soup doesn't count" {
   expect kitchen.hang_pan() and kitchen.pans[1].vessel.at == Point(450.0, 500.0)
 }
 
+test "in a dry pan, a hole in the floor gets a pan under it, and one in a wall doesn't" {
+  (hole, rim) = each((floor_hole, Point(420.0, 500.0)), (wall_hole, Point(450.0, 500.0)))
+  var kitchen = Kitchen(Job { recipe: [], holes: [hole] })
+  expect kitchen.hang_pan() and kitchen.pans[1].vessel.at == rim
+}
+
 test "a floor's leak gets the first pan, and a wall's the next" {
   var kitchen = leaking_at([wall_hole, floor_hole])
   expect kitchen.hang_pan() and kitchen.hang_pan()
