@@ -7,7 +7,7 @@ import ./point { Point }
 import ./room { Drop, Motion, Room, count_at_height, room_heat }
 import ./spot { Spot }
 import ./stuff { Sort, Stuff, liquids }
-import ./tally { Tally }
+import ./tally { Tally, stride_between_spells }
 import ./vessel { Model, Vessel }
 
 part specs/pan
@@ -16,6 +16,13 @@ pub const boiling = 100.0
 
 // The heat that it takes to boil one drop away.
 const heat_of_a_drop = 5.0
+
+// The drop that would boil away moves along the soup by this many percent each tick. It has no
+// factor in common with 100, so every part of the soup gets its turn.
+const boiling_stride = 37
+
+// For a spell this long, what slops is of one stuff and flies as far, so that it makes one bloom.
+const ticks_in_a_slop = 20
 
 // The soup stands higher by `tilt` at the right wall, and `sway` is how fast that's changing.
 // `simmer` is the heat that has gone toward the next drop of steam.
@@ -138,14 +145,15 @@ fn Pan.cook(edit self, fire: Fire, edit room: Room) {
   @simmer += heat - @heat
   if @simmer < heat_of_a_drop { return }
   @simmer = 0.0
-  stuff = @soup.pick([:water], 0) else @soup.pick(liquids, room.tick * 37) else return
+  stuff = @soup.pick([:water], 0) else @soup.pick(liquids, room.tick * boiling_stride) else return
 
   @soup.remove_one(stuff)
   x = @vessel.at.x + jitter(room.tick, 1) * @vessel.width() * 0.4
   room.turn_to_steam(stuff, :boiled, Point(x, @surface()))
 }
 
-// Rocks the soup, and spills what stands above the rim.
+// Rocks the soup, and spills what stands above the rim. That's a few drops at a time, so it can
+// take them all from one stuff, which paints a clear color. A flood needs `overflow` instead.
 fn Pan.slop(edit self, edit room: Room) {
   claim every sort: Sort {
     @count_with(room, sort) == (old self).count_with(old room, sort)
@@ -164,14 +172,14 @@ fn Pan.slop(edit self, edit room: Room) {
   prove @vessel.height() < @vessel.height() + 1.0 by { cases @vessel.model }
   prove spills == 0 or not @can_hold(@soup)
   for _ in 0..spills {
-    stuff = @soup.pick(Stuff.all, room.tick / 20 * 38) else return
+    stuff = @soup.pick(Stuff.all, room.tick / ticks_in_a_slop * stride_between_spells) else return
     @soup.remove_one(stuff)
     room.let_fall(Drop { stuff, heat: @heat, motion: @over_the_rim(room.tick) })
   }
 }
 
 fn Pan.over_the_rim(self, tick: Int) -> Motion {
-  spell = tick / 20
+  spell = tick / ticks_in_a_slop
   way = if @tilt + jitter(spell, 2) > 0.0 { 1.0 } else { -1.0 }
   Motion {
     at: Point(@vessel.at.x + way * (@vessel.width() / 2.0 + 8.0), @vessel.at.y),
@@ -215,7 +223,8 @@ fn Pan.spill(edit self, spilled: Tally, edit room: Room) {
   }
 }
 
-// Spills what doesn't fit, taking a fair share of each stuff.
+// Spills what doesn't fit, taking a fair share of each stuff. Tipping can leave hundreds of drops
+// too many, and `slop` would take whole ingredients for those, which would leave the bill to luck.
 pub fn Pan.overflow(edit self, edit room: Room) {
   spec total = (old @soup).count(:everything)
   claim @soup.count(:everything) == min(total, @vessel.model.capacity)

@@ -5,7 +5,7 @@ import ./patch { Bore, Cause, Conditions, Patch, Refusal, largest_patch, refusal
 import ./point { Point }
 import ./room { Drop, Motion, Room, room_heat }
 import ./stuff { Sort, Stuff, liquids }
-import ./tally { Tally }
+import ./tally { Tally, stride_between_spells }
 
 part specs/spot
 
@@ -14,6 +14,11 @@ pub const drop_volume = 230.0
 
 const ticks_in_a_spell = 270
 const staunched_ticks = 300
+
+// Each spot's spells start this many ticks before its neighbor's, and its pick is this many percent
+// further along the soup. That keeps the holes out of step, so they paint different colors.
+const ticks_between_spots = 97
+const stride_between_spots = 23
 
 // The breeze keeps up for a spell, and each drip also has a flutter of its own.
 const strongest_breeze = 4.2
@@ -230,8 +235,9 @@ pub fn Spot.leak(edit self, soup_heat: F64, edit soup: Tally, edit room: Room) {
   claim every kind: Stuff { kind.is_liquid() or soup.of(kind) == (old soup).of(kind) }
 
   if @opening() == 0 or @weight == 0 or @staunched > 0 { return }
-  spell = (room.tick + @seed * 97) / ticks_in_a_spell
-  stuff = soup.pick(liquids, spell * 38 + @seed * 23) else return
+  spell = (room.tick + @seed * ticks_between_spots) / ticks_in_a_spell
+  percent = spell * stride_between_spells + @seed * stride_between_spots
+  stuff = soup.pick(liquids, percent) else return
   @seepage += (F64(@weight).sqrt() + 2.0) * F64(@bore * @opening()) / 100.0
   if @seepage < drop_volume { return }
   @seepage -= drop_volume

@@ -109,7 +109,12 @@ pub fn Tally.remove_one(edit self, stuff: Stuff) {
   @counts[Int(stuff)] -= 1
 }
 
-// Lines up the drops of these stuffs, and gives the one that's `percent` of the way along.
+// A hole or a rim lets out one stuff for a spell, and then moves its `pick` on by this much. It's
+// about the golden section of 100, which puts each pick far from the last few.
+pub const stride_between_spells = 38
+
+// Lines up the drops of these stuffs, and gives the one that's `percent` of the way along. Past a
+// hundred it starts again, so steady strides pick each stuff about as often as it's in the soup.
 pub fn Tally.pick(self, choices: [Stuff], percent: Int) -> Stuff? {
   claim if result is some(stuff) { choices.has(stuff) and @of(stuff) > 0 }
 
