@@ -271,15 +271,16 @@ pub fn Pan.empty_out(edit self, edit room: Room) {
   }
 }
 
-// Puts one drop on the outside of the tin, which a hand that's inside reaches by way of a hole. If
-// the drop doesn't stick it falls, unless that hole is sealed, which keeps it in the soup.
+// Puts one drop on the outside of the tin, which a hand that's inside reaches by way of a hole. So
+// where the hand is only matters if the drop doesn't stick. It then falls, unless that hole is
+// sealed, which keeps it in the soup.
 pub fn Pan.dab(
   edit self,
   index: Size,
   stuff: Stuff,
   number: Int,
   edit room: Room,
-  is_from_inside: Bool = false,
+  is_hand_inside: Bool = false,
 ) {
   claim every sort: Sort {
     @count_with(room, sort) == (old self).count_with(old room, sort) + sort.among(stuff, 1)
@@ -288,7 +289,7 @@ pub fn Pan.dab(
   edit spot = @spots[index]
   if Material.of(stuff) is some(material) {
     is_more_of_the_same = spot.patch?.material == some(material)
-    reason = spot.stick(material, true, edit @soup, edit room) else {
+    reason = spot.stick(material, :dabbed, edit @soup, edit room) else {
       if not is_more_of_the_same { room.report(:stuck(material), spot.face()) }
       return
     }
@@ -298,7 +299,7 @@ pub fn Pan.dab(
     spot.wet()
   }
 
-  if is_from_inside and spot.opening() == 0 {
+  if is_hand_inside and spot.opening() == 0 {
     @soup.add(stuff, 1)
   } else {
     room.let_fall(spot.crumb(stuff, number))
@@ -316,7 +317,7 @@ pub fn Pan.settle(edit self, index: Size, stuff: Stuff, edit room: Room) {
   edit spot = @spots[index]
   if spot.bore > 0 and Material.of(stuff) is some(material) {
     was_bare = spot.patch is none
-    if spot.stick(material, false, edit @soup, edit room) is none {
+    if spot.stick(material, :sunk, edit @soup, edit room) is none {
       if was_bare { room.report(:stuck(material), spot.face()) }
       return
     }

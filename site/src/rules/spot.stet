@@ -101,12 +101,16 @@ pub fn Spot.torch(edit self, degrees: F64) {
   @wetness = max(@wetness - degrees, 0.0)
 }
 
-// Tries to stick one drop on. From outside, it takes the place of a patch that's no stronger, which
-// is pushed through the hole into the soup, or falls off if there's no hole.
+// How a drop comes to the tin. One that's dabbed meets its outside, wherever the hand is, and one
+// that has sunk meets the side that the soup is on.
+pub type Arrival = dabbed | sunk
+
+// Tries to stick one drop on. A dab takes the place of a patch that's no stronger, which is pushed
+// through the hole into the soup, or falls off if there's no hole.
 pub fn Spot.stick(
   edit self,
   material: Material,
-  is_outside: Bool,
+  arrival: Arrival,
   edit soup: Tally,
   edit room: Room,
 ) -> Refusal? {
@@ -118,14 +122,15 @@ pub fn Spot.stick(
 
   // Solder never takes on wet tin, and that includes the side that's under the soup.
   claim if material == :solder and result is none {
-    (old self).conditions().wetness <= 20 and (is_outside or old @weight == 0 or old @is_pan_dry)
+    (old self).conditions().wetness <= 20
+      and (arrival == :dabbed or old @weight == 0 or old @is_pan_dry)
   }
 
   // Nothing gets into the soup through sound tin.
   claim if @bore == 0 { identical(soup, old soup) }
 
   var tin = @conditions()
-  if not is_outside and tin.is_under_soup() { tin.wetness = 100 }
+  if arrival == :sunk and tin.is_under_soup() { tin.wetness = 100 }
   if refusal(material, tin) is some(reason) { return reason }
   if @patch is some(patch) {
     if patch.material == material {
@@ -134,7 +139,7 @@ pub fn Spot.stick(
       return none
     }
 
-    if not is_outside or not material.can_replace(patch.material) { return :crowded }
+    if arrival == :sunk or not material.can_replace(patch.material) { return :crowded }
     if @bore > 0 { @knock_in(edit soup) } else { @shed(edit room) }
   }
 

@@ -12,7 +12,7 @@ fn Bench.run(edit self, seconds: Int) {
 }
 
 fn Bench.dab(edit self, material: Material) -> Refusal? {
-  @spot.stick(material, true, edit @soup, edit @room)
+  @spot.stick(material, :dabbed, edit @soup, edit @room)
 }
 
 test "deeper soup drips faster" {
@@ -85,8 +85,8 @@ test "egg runs right off cold tin" {
 
 test "solder that sinks to a hole doesn't take, though the outside is hot and dry" {
   var trial = bench()
-  expect trial.spot.stick(:solder, false, edit trial.soup, edit trial.room) == some(:too_wet)
-  expect trial.spot.stick(:barley, false, edit trial.soup, edit trial.room) is none
+  expect trial.spot.stick(:solder, :sunk, edit trial.soup, edit trial.room) == some(:too_wet)
+  expect trial.spot.stick(:barley, :sunk, edit trial.soup, edit trial.room) is none
 }
 
 test "a smear of egg that runs off hot tin doesn't blame the cold" {

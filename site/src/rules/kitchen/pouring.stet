@@ -17,7 +17,7 @@ pub fn Kitchen.pour(edit self, stuff: Stuff, at: Point) {
   start = if is_inside { at } else { @fire.onto_coals(at) }
   @poured.add(stuff, 1)
   if tin is some(place) {
-    @pans[place.pan].dab(place.spot, stuff, number, edit @room, is_from_inside: is_inside)
+    @pans[place.pan].dab(place.spot, stuff, number, edit @room, is_hand_inside: is_inside)
   } else {
     @room.let_fall(Drop { stuff, motion: from_the_hand(start, number) })
   }
