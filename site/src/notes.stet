@@ -27,24 +27,27 @@ pub data PanNote {
 }
 
 pub fn note_on(pan: Pan) -> PanNote {
-  holes = pan.spots.filter(spot => spot.bore > 0).map(spot => note_on_hole(spot, pan))
   PanNote {
     model: pan.vessel.model,
     name: capitalized(pan.vessel.model.noun),
     state: state_of(pan),
     contents: contents_of(pan),
-    holes: numbered(holes),
+    holes: hole_names(pan).map((index, name) => note_on_hole(pan.spots[index], name)),
   }
 }
 
-// Holes that would share a name are numbered from 1, in the order that they're listed.
-fn numbered(holes: [HoleNote]) -> List<HoleNote> {
-  List.filled_by(holes.size, index => {
-    hole = holes[index]
-    is_shared = holes.count(other => other.place == hole.place) > 1
-    number = holes[..index].count(other => other.place == hole.place) + 1
-    if is_shared { HoleNote { ..hole, place: "{hole.place} {number}" } } else { hole }
-  })
+// What each hole is called, by its spot. Those that would share a name are numbered from 1.
+pub fn hole_names(pan: Pan) -> Map<Size, Text> {
+  holes = pan.holes()
+  places = holes.map(index => place_of(pan.spots[index], pan))
+  var names = Map<Size, Text>()
+  for position, place in places {
+    is_shared = places.count(other => other == place) > 1
+    number = places[..position].count(other => other == place) + 1
+    names[holes[position]] = if is_shared { "{place} {number}" } else { place }
+  }
+
+  names
 }
 
 fn state_of(pan: Pan) -> Text {
@@ -70,7 +73,7 @@ pub fn chief_ingredients(tally: Tally) -> Text {
   }
 }
 
-fn note_on_hole(spot: Spot, pan: Pan) -> HoleNote {
+fn note_on_hole(spot: Spot, place: Str) -> HoleNote {
   tin = spot.conditions()
   state = match spot.patch {
     some(patch) => "{patch.material.name}, {state_of_patch(patch, tin)}"
@@ -82,7 +85,7 @@ fn note_on_hole(spot: Spot, pan: Pan) -> HoleNote {
   HoleNote {
     id: spot.seed,
     at: spot.face(),
-    place: place_of(spot, pan),
+    place,
     state,
     readings: readings_of(spot),
     is_open: spot.opening() > 0,

@@ -1,6 +1,6 @@
 // What a receipt says. It's all words and figures, so it reads the same if the rules ever change.
 import json { Json }
-import ./notes { chief_ingredients, note_on }
+import ./notes { chief_ingredients, hole_names }
 import ./rules/aside { Mood }
 import ./rules/bill { Bill, bill_for, holes_of, price_of_a_hole }
 import ./rules/job { Job }
@@ -35,17 +35,16 @@ pub fn receipt_for(job_number: Size, job: Job, saucepan: Pan, watch: Watch) -> R
   verdict = taste(spoonful(saucepan.soup), saucepan.heat)
   holes = holes_of(saucepan, job, watch)
   bill = bill_for(holes, brought, saucepan.soup, verdict.aside.mood)
-  names = note_on(saucepan).holes
-  spots = saucepan.spots.filter(spot => spot.bore > 0)
+  names = hole_names(saucepan)
   lines = lines_of(bill)
   Receipt {
     job_number,
     soup: chief_ingredients(brought),
-    holes: List.filled_by(holes.size, index => HoleLine {
-      place: names[index].place,
-      patch: spots[index].patch?.material.name else "no patch",
-      is_his: holes[index].is_his,
-      has_held: holes[index].has_held,
+    holes: holes.map(hole => HoleLine {
+      place: names[hole.spot],
+      patch: saucepan.spots[hole.spot].patch?.material.name else "no patch",
+      is_his: hole.is_his,
+      has_held: hole.has_held,
     }),
     returned: "{bill.returned.with_commas()} of {bill.brought.with_commas()} drops",
     verdict: verdict.words,

@@ -83,6 +83,17 @@ test "a hole of the tinker's own costs sixpence if it leaks, and earns nothing i
   expect mended.bill() == ["To mending 1 hole: 6d", "Tip: 3d"] and mended.total == 9
 }
 
+test "each hole's line has its own name and patch, though fresh holes have renumbered his" {
+  var kitchen = soldered_beet_pan()
+  for at in [Point(380.0, 318.0), Point(400.0, 318.0)] { tap(edit kitchen, :punch, at) }
+  tap(edit kitchen, :supply(:cheese), Point(370.0, 318.0))
+  expect handed_back(kitchen).holes == [
+    HoleLine { place: "Left floor", patch: "cheese", is_his: false, has_held: true },
+    HoleLine { place: "Mid floor 1", patch: "no patch", is_his: false, has_held: false },
+    HoleLine { place: "Mid floor 2", patch: "solder", is_his: true, has_held: true },
+  ]
+}
+
 test "a bill that comes to less than nothing says why it's nothing" {
   var kitchen = dripping_beet_pan()
   run(edit kitchen, 40)

@@ -9,30 +9,22 @@ import ./watch { Watch }
 pub const price_of_a_hole = 6
 pub const usual_tip = 3
 
-// A hole is his if the saucepan came with it, however much wider it is now.
-pub data Hole { is_his: Bool, has_held: Bool }
+// The hole at a spot of the saucepan. It's his if the pan came with it, however wide it is now.
+pub data Hole { spot: Size, is_his: Bool, has_held: Bool }
 
 // The saucepan's holes, in the notebook's order.
 pub fn holes_of(saucepan: Pan, job: Job, watch: Watch) -> List<Hole> {
   require watch.is_over() and watch.sealed.size == saucepan.spots.size
   claim result == holes_before(saucepan.spots.size, saucepan, job, watch)
 
-  var holes = List<Hole>()
-  for index, spot in saucepan.spots {
-    invariant holes == holes_before(index, saucepan, job, watch)
-
-    if spot.bore > 0 {
-      holes.push(Hole { is_his: job.holes.has(index), has_held: watch.sealed[index] })
-    }
-  }
-
-  holes
+  saucepan.holes()
+    .map(spot => Hole { spot, is_his: job.holes.has(spot), has_held: watch.sealed[spot] })
 }
 
 spec fn holes_before(end: Int, saucepan: Pan, job: Job, watch: Watch) -> [Hole] {
   range_list(0, end)
     .filter(index => saucepan.spots[index].bore > 0)
-    .map(index => Hole { is_his: job.holes.has(index), has_held: watch.sealed[index] })
+    .map(index => Hole { spot: index, is_his: job.holes.has(index), has_held: watch.sealed[index] })
 }
 
 // `mended` counts his holes that held, and `botched` the tinker's own that didn't. `brought` and

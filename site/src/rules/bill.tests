@@ -4,7 +4,9 @@ import ./kitchen { Kitchen }
 
 const his_soup = Tally.from([(:beet, 1000), (:leek, 400)])
 
-fn his_holes(held: [Bool]) -> List<Hole> { held.map(has_held => Hole { is_his: true, has_held }) }
+fn his_holes(held: [Bool]) -> List<Hole> {
+  List.filled_by(held.size, spot => Hole { spot, is_his: true, has_held: held[spot] })
+}
 
 test "topping up with the right thing counts, and watering it doesn't" {
   soup = Tally.from([(:beet, 700), (:leek, 500), (:water, 200)])

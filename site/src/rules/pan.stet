@@ -62,6 +62,18 @@ pub fn Pan.depth(self) -> F64 {
 pub fn Pan.surface(self) -> F64 { @vessel.floor() - @depth() }
 pub fn Pan.is_boiling(self) -> Bool { @heat >= boiling and @soup.liquid() > 0 }
 
+// Which of its spots have a hole, patched or not. The notebook and the bill both go by this list.
+pub fn Pan.holes(self) -> List<Int> {
+  claim result == range_list(0, @spots.size).filter(index => @spots[index].bore > 0)
+
+  var holes = List<Int>()
+  for index, spot in @spots {
+    if spot.bore > 0 { holes.push(index) }
+  }
+
+  holes
+}
+
 pub fn Pan.open_holes(self) -> Int {
   claim (result == 0) == @is_tight()
 
