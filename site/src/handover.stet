@@ -2,6 +2,7 @@
 import page
 import widgets/dialog
 import ./daybook
+import ./keeping
 import ./keepsake
 import ./picture { Picture }
 import ./receipt { Receipt }
@@ -47,13 +48,13 @@ pub view Settlement(receipt: Receipt) {
   task write_up {
     @picture = await keepsake.take_picture()
     if @picture is some(painting) { @is_entered = await daybook.enter(receipt, painting) }
-    if @is_entered { keepsake.count_as_kept() }
+    if @is_entered { keeping.count_as_kept(keeping.snapshot) }
     @is_ready = true
   }
 
+  // The kitchen has stopped, so the sheet is still just as the picture shows it.
   fn download(painting: Picture) {
-    Files.download(painting.full)
-    keepsake.count_as_kept()
+    keeping.download(painting.full, keeping.snapshot)
     @is_downloaded = true
   }
 

@@ -1,10 +1,10 @@
 // The dialog in which a painting is looked over and downloaded.
 import browser
-import router
 import widgets/dialog
 import ./drawing/print
 import ./drawing/scene
 import ./easel
+import ./keeping
 import ./notes { chief_ingredients }
 import ./picture { Picture, as_png, blank_canvas, picture_of }
 import ./rules/lunch { Lunch }
@@ -17,18 +17,6 @@ live title = if workshop.painted.total() == 0 {
 }
 
 live subtitle = "Soup on paper, {workshop.painted.total().with_noun("drop", "drops")}"
-
-// A painting, as it stood when its sheet had so many drops on it.
-data Stage { sheet: Int, drops: Int }
-
-var kept: Stage? = none
-live stage = Stage { sheet: workshop.sheet_number, drops: workshop.painted.total() }
-
-task guard_the_painting {
-  run while @stage.drops > 0 and @kept != some(@stage)
-
-  await router.ask_before_leaving("Leave without keeping the painting?")
-}
 
 fn paint(canvas: HTMLCanvasElement, shows_workshop: Bool) {
   pen = canvas.get_context("2d") else return
@@ -57,8 +45,6 @@ pub fn take_picture() -> Picture? {
   await picture_of(canvas, @title)
 }
 
-pub fn count_as_kept() { @kept = @stage }
-
 pub view Keepsake() {
   var shows_workshop = false
   var has_failed = false
@@ -76,13 +62,10 @@ pub view Keepsake() {
 
     canvas = document.element("canvas#print")
     await paint_in_full(canvas, @shows_workshop)
-    printed = copy @stage
+    printed = copy keeping.snapshot
     picture = await canvas.blob("image/png")
     @has_failed = picture is none
-    if picture is some(blob) {
-      Files.download(as_png(blob, @title))
-      @kept = printed
-    }
+    if picture is some(blob) { keeping.download(as_png(blob, @title), printed) }
   }
 
   <dialog.Dialog class="keepsake" aria-label="Your painting" on.close={workshop.admire(false)}>
