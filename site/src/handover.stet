@@ -3,8 +3,8 @@ import page
 import widgets/dialog
 import ./daybook
 import ./keeping
-import ./keepsake
 import ./picture { Picture }
+import ./printing
 import ./receipt { Receipt }
 import ./slip { Slip }
 import ./workshop
@@ -46,7 +46,7 @@ pub view Settlement(receipt: Receipt) {
 
   // The receipt waits for this, so whoever has seen it can leave at once and lose nothing.
   task write_up {
-    @picture = await keepsake.take_picture()
+    @picture = await printing.take_picture()
     if @picture is some(painting) { @is_entered = await daybook.enter(receipt, painting) }
     if @is_entered { keeping.count_as_kept(keeping.snapshot) }
     @is_ready = true
