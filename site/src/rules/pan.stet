@@ -298,6 +298,11 @@ pub fn Pan.dab(
     @count_with(room, sort) == (old self).count_with(old room, sort) + sort.among(stuff, 1)
   }
 
+  // From inside a sealed hole, the pan keeps the drop whether or not it sticks.
+  claim if is_hand_inside and old @spots[index].bore > 0 and (old @spots[index]).is_tight() {
+    @count(:everything) == (old self).count(:everything) + 1
+  }
+
   edit spot = @spots[index]
   if Material.of(stuff) is some(material) {
     is_more_of_the_same = spot.patch?.material == some(material)

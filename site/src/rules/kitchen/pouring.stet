@@ -26,6 +26,10 @@ pub fn Kitchen.pour(edit self, stuff: Stuff, at: Point) {
 // The tin that a drop would land on. From the soup's side, only a solid can reach that, and only
 // right on a hole, since it then counts as a dab on the outside.
 pub fn Kitchen.tin_for(self, stuff: Stuff, at: Point) -> aim.Place? {
+  claim if result is some(place) and @is_in_a_pan(at) {
+    @pans[place.pan].vessel.contains(at) and @pans[place.pan].spots[place.spot].has_hole_at(at)
+  }
+
   place = try aim.touched(@pans, at)
   pan = @pans[place.pan]
   if not @is_in_a_pan(at) and not pan.vessel.is_open_to(at) { return place }
