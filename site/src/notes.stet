@@ -43,8 +43,11 @@ pub fn hole_names(pan: Pan) -> Map<Size, Text> {
   var names = Map<Size, Text>()
   for position, place in places {
     is_shared = places.count(other => other == place) > 1
-    number = places[..position].count(other => other == place) + 1
-    names[holes[position]] = if is_shared { "{place} {number}" } else { place }
+    names[holes[position]] = if is_shared {
+      "{place} {places[..=position].count(other => other == place)}"
+    } else {
+      place
+    }
   }
 
   names
@@ -92,7 +95,7 @@ fn note_on_hole(spot: Spot, place: Str) -> HoleNote {
   }
 }
 
-fn place_of(spot: Spot, pan: Pan) -> Text {
+fn place_of(spot: Spot, pan: Pan) -> Literal {
   across = (spot.at.x - pan.vessel.left()) / pan.vessel.width()
   match spot.side {
     :left => "Left wall"
