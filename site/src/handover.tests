@@ -1,7 +1,7 @@
 import test_tabs { BrowserTab, css, role, wait }
 import ./helpers {
   color_on, hand_back, open_on_saucepan, open_workshop, point_at, reload, solder_every_hole,
-  tap_with, wait_for_receipt, width_of,
+  tap_with, use_on_hole, wait_for_receipt, width_of,
 }
 
 with test_tabs
@@ -76,6 +76,24 @@ test "he ends a lunch and a pause, counts down ten seconds, and pays for a mende
   expect tab.texts(css(".ledger")) == ledger
   tab.click("Close")
   expect tab.texts(css(".pan h3")) == ["Saucepan: 5 leaks"] and tab.is_enabled("Hand it back")
+}
+
+test "README.md's example ends in the receipt that it shows" {
+  set_time_limit(3m)
+  tab = open_workshop()
+  wait(each(0s, 3s))
+  tab.click("Pause")
+  expect tab.texts(css(".pan h3")) == ["Saucepan: 4 leaks"]
+  for item in ["Rag", "Blowlamp", "Solder"] {
+    for hole in 1..=4 { use_on_hole(tab, item, hole) }
+  }
+
+  expect tab.texts(css(".pan h3")) == ["Saucepan: mended, with the soup in"]
+  hand_back(tab)
+  _ = wait_for_receipt(tab)
+  expect tab.texts(css(".stamp")) == ["Paid, with thanks"]
+  expect rows(tab, ".bill")
+    == ["To mending 4 holes: 24d", "Less 2 twentieths of the soup: −2d", "Tip: 3d", "Total: 25d"]
 }
 
 test "the fifth saucepan is the first again, with its own number, and earns nothing untouched" {
